@@ -1,0 +1,75 @@
+// What a tag means. The package's claims are written in these terms, and none of this is compiled.
+
+part of provenance
+
+// An expression written out in full, with nothing shared.
+pub spec type Expression<Label: Key + Copy + Owned> =
+  | zero
+  | one
+  | source(Label)
+  | sum(Expression<Label>, Expression<Label>)
+  | product(Expression<Label>, Expression<Label>)
+
+pub spec fn Expression.plus(self, other: Expression<Label>) -> Expression<Label> {
+  if self is :zero { other } else if other is :zero { self } else { :sum(self, other) }
+}
+
+pub spec fn Expression.times(self, other: Expression<Label>) -> Expression<Label> {
+  if self is :zero or other is :zero { return :zero }
+  if self is :one { other } else if other is :one { self } else { :product(self, other) }
+}
+
+// The expression that a tag stands for.
+pub spec fn Graph.expression(self, tag: Tag) -> Expression<Label> {
+  decreases tag.index
+
+  if tag.index >= @nodes.size { return :zero }
+  match @nodes.key_at(tag.index) {
+    :zero => :zero
+    :one => :one
+    :source(label) => :source(label)
+    :sum(a, b) => :sum(@expression(a), @expression(b))
+    :product(a, b) => :product(@expression(a), @expression(b))
+  }
+}
+
+// Whether this graph has all the tags of an earlier one, with the same meanings.
+pub spec fn Graph.extends(self, earlier: Graph<Label>) -> Bool {
+  @nodes.size >= earlier.nodes.size and every tag: Tag {
+    if earlier.has(tag) { @expression(tag) == earlier.expression(tag) }
+  }
+}
+
+spec fn operands_are_before<Label: Key + Copy + Owned>(node: Node<Label>, index: Int) -> Bool {
+  match node {
+    :zero | :one | :source(_) => true
+    :sum(a, b) | :product(a, b) => a.index < index and b.index < index
+  }
+}
+
+spec fn Graph.starts_with(self, earlier: Graph<Label>) -> Bool {
+  @nodes.size >= earlier.nodes.size and every index in 0..earlier.nodes.size {
+    identical(@nodes.key_at(index), earlier.nodes.key_at(index))
+  }
+}
+
+proof fn appending_extends<Label: Key + Copy + Owned>(earlier: Graph<Label>, later: Graph<Label>) {
+  require later.starts_with(earlier)
+  claim later.extends(earlier)
+
+  prove every tag: Tag {
+    if earlier.has(tag) { later.expression(tag) == earlier.expression(tag) }
+  } by {
+    appending_keeps_tag(earlier, later, tag)
+  }
+}
+
+proof fn appending_keeps_tag<Label: Key + Copy + Owned>(
+  earlier: Graph<Label>,
+  later: Graph<Label>,
+  tag: Tag,
+) {
+  require later.starts_with(earlier), earlier.has(tag)
+  decreases tag.index
+  claim later.expression(tag) == earlier.expression(tag)
+}
