@@ -73,3 +73,40 @@ proof fn appending_keeps_tag<Label: Key + Copy + Owned>(
   decreases tag.index
   claim later.expression(tag) == earlier.expression(tag)
 }
+
+// The result of computing with the semiring's values from the start, or none if a step of that
+// fails or panics.
+pub spec fn Expression.computed<Label: Key + Copy + Owned, S: Semiring, E>(
+  self,
+  semiring: S,
+  value_of: fn(Label) -> S.Value fails E,
+) -> S.Value? {
+  match self {
+    :zero => try_zero(semiring)
+    :one => try_one(semiring)
+    :source(label) => try_source(label, value_of)
+    :sum(a, b) =>
+      try_plus(semiring, try a.computed(semiring, value_of), try b.computed(semiring, value_of))
+    :product(a, b) =>
+      try_times(semiring, try a.computed(semiring, value_of), try b.computed(semiring, value_of))
+  }
+}
+
+// A recursive spec can only call code that may not return by way of an optional, which is then
+// none.
+
+fn try_zero<S: Semiring>(semiring: S) -> S.Value? { semiring.zero() }
+
+fn try_one<S: Semiring>(semiring: S) -> S.Value? { semiring.one() }
+
+fn try_source<Label, Value, E>(label: Label, value_of: fn(Label) -> Value fails E) -> Value? {
+  some(value_of(label)) catch _ { none }
+}
+
+fn try_plus<S: Semiring>(semiring: S, a: S.Value, b: S.Value) -> S.Value? {
+  some(semiring.plus(a, b)) catch _ { none }
+}
+
+fn try_times<S: Semiring>(semiring: S, a: S.Value, b: S.Value) -> S.Value? {
+  some(semiring.times(a, b)) catch _ { none }
+}

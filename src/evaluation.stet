@@ -1,0 +1,132 @@
+// Evaluates tags in any semiring. Every question about a tag is answered through this file.
+
+part of provenance
+
+// A kind of value to compute with in place of tags.
+//
+// Adding zero or multiplying by one has to leave a value as it is, and multiplying by zero has to
+// give zero, since a graph doesn't store those steps. No other law is needed.
+pub trait Semiring {
+  type Value: Owned + Copy
+  type Failure
+  zero(self) -> Self.Value
+  one(self) -> Self.Value
+  plus(self, take a: Self.Value, take b: Self.Value) -> Self.Value fails Self.Failure
+  times(self, take a: Self.Value, take b: Self.Value) -> Self.Value fails Self.Failure
+}
+
+// Returns what the pipeline would have computed, had each source been `value_of` its label from the
+// start. It visits each part of this tag once, and nothing else in the graph.
+pub fn Graph.evaluate<Label: Key + Copy + Owned, S: Semiring, E>(
+  self,
+  tag: Tag,
+  semiring: S,
+  value_of: fn(Label) -> S.Value fails E,
+) -> S.Value fails S.Failure | E {
+  require @has(tag)
+  claim if succeeds {
+    identical(some(result), @expression(tag).computed(semiring, value_of))
+  }
+
+  var values = @values([tag], semiring, value_of)
+  values.swap_remove(tag) else panic("a result's value is kept")
+}
+
+// Evaluates several tags, and returns their values in the same order. A part that they share is
+// evaluated once for all of them.
+pub fn Graph.evaluate_all<Label: Key + Copy + Owned, S: Semiring, E>(
+  self,
+  tags: [Tag],
+  semiring: S,
+  value_of: fn(Label) -> S.Value fails E,
+) -> List<S.Value> fails S.Failure | E {
+  require tags.all(tag => @has(tag))
+  claim if succeeds { result.size == tags.size }
+  claim if succeeds {
+    every i, tag in tags {
+      identical(some(result[i]), @expression(tag).computed(semiring, value_of))
+    }
+  }
+
+  values = @values(tags, semiring, value_of)
+  tags.map(tag => values[tag])
+}
+
+// Returns the value of each of the results.
+fn Graph.values<Label: Key + Copy + Owned, S: Semiring, E>(
+  self,
+  results: [Tag],
+  semiring: S,
+  value_of: fn(Label) -> S.Value fails E,
+) -> Map<Tag, S.Value> fails S.Failure | E {
+  claim if succeeds {
+    every tag, value in result {
+      identical(some(value), @expression(tag).computed(semiring, value_of))
+    }
+  }
+
+  var uses = @count_uses(results), values = Map<Tag, S.Value>()
+  for part in operands_first(uses.keys()) {
+    invariant every tag, value in values {
+      identical(some(value), @expression(tag).computed(semiring, value_of))
+    }
+
+    part_value = match @nodes.key_at(part.index) {
+      :zero => semiring.zero()
+      :one => semiring.one()
+      :source(label) => value_of(label)
+      :sum(a, b) => {
+        left = use_value(edit values, edit uses, a)
+        semiring.plus(left, use_value(edit values, edit uses, b))
+      }
+      :product(a, b) => {
+        left = use_value(edit values, edit uses, a)
+        semiring.times(left, use_value(edit values, edit uses, b))
+      }
+    }
+
+    values[part] = part_value
+  }
+
+  values
+}
+
+// Finds every part of the results, and counts its uses as an operand or as a result. This is a loop
+// and not a recursion, since a sum of a million rows is a million levels deep.
+fn Graph.count_uses(self, results: [Tag]) -> Map<Tag, Int> {
+  var uses = Map<Tag, Int>()
+  for tag in results { uses.increment(tag) }
+
+  // The map keeps its keys in the order they were added, so it's also the queue of parts to visit.
+  var visited = 0
+  while visited < uses.size {
+    decreases @nodes.size - visited
+
+    if @nodes.key_at(uses.key_at(visited).index) is :sum(a, b) | :product(a, b) {
+      uses.increment(a)
+      uses.increment(b)
+    }
+
+    visited += 1
+  }
+
+  uses
+}
+
+// Puts parts in the order they were made, so that each comes after its operands.
+fn operands_first(take parts: List<Tag>) -> List<Tag> {
+  parts.sort_by_int(part => part.index)
+  parts
+}
+
+// Returns an operand's value. Its last use gets the value itself and not a copy, so that a long sum
+// or product can grow one set in place, and the values that are done with take no memory.
+fn use_value<Value: Owned + Copy>(
+  edit values: Map<Tag, Value>,
+  edit uses: Map<Tag, Int>,
+  operand: Tag,
+) -> Value {
+  uses[operand] -= 1
+  if uses[operand] > 0 { return values[operand] }
+  values.swap_remove(operand) else panic("an operand is kept until its last use")
+}
