@@ -19,6 +19,34 @@ pub spec fn Expression.times(self, other: Expression<Label>) -> Expression<Label
   if self is :one { other } else if other is :one { self } else { :product(self, other) }
 }
 
+// One way to derive a result. It lists a source as often as it uses it.
+pub spec data Derivation<Label: Key + Copy + Owned> { sources: List<Label> }
+
+pub spec fn Derivation.joined(self, other: Derivation<Label>) -> Derivation<Label> {
+  Derivation { sources: @sources + other.sources }
+}
+
+pub spec fn Expression.derivations(self) -> [Derivation<Label>] {
+  match self {
+    :zero => []
+    :one => [Derivation { sources: [] }]
+    :source(label) => [Derivation { sources: [label] }]
+    :sum(a, b) => a.derivations() + b.derivations()
+    :product(a, b) => pairings(a.derivations(), b.derivations())
+  }
+}
+
+// Each of the first derivations, joined to each of the second.
+spec fn pairings<Label: Key + Copy + Owned>(
+  firsts: [Derivation<Label>],
+  seconds: [Derivation<Label>],
+) -> [Derivation<Label>] {
+  claim result.size == firsts.size * seconds.size
+
+  last = firsts.last() else return []
+  pairings(firsts[..firsts.size - 1], seconds) + seconds.map(second => last.joined(second))
+}
+
 // The expression that a tag stands for.
 pub spec fn Graph.expression(self, tag: Tag) -> Expression<Label> {
   decreases tag.index
@@ -31,6 +59,10 @@ pub spec fn Graph.expression(self, tag: Tag) -> Expression<Label> {
     :sum(a, b) => :sum(@expression(a), @expression(b))
     :product(a, b) => :product(@expression(a), @expression(b))
   }
+}
+
+pub spec fn Graph.derivations(self, tag: Tag) -> [Derivation<Label>] {
+  @expression(tag).derivations()
 }
 
 // Whether this graph has all the tags of an earlier one, with the same meanings.
