@@ -54,3 +54,10 @@ pub fn run(steps: [Step]) -> Run {
 
   Run { graph, tags, derivations }
 }
+
+// All 32 sets of sources, with the smallest first.
+pub fn all_sets() -> List<Set<Source>> {
+  sets =
+    List.filled_by(32, bits => Set.of(Source.all.filter(source => (bits >> Int(source)) & 1 == 1)))
+  sets.sorted_by(set => set.size)
+}
