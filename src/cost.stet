@@ -1,0 +1,213 @@
+// Finds a result's cheapest derivation.
+
+part of provenance
+
+import big { Integer, Nat }
+
+// A derivation's cost, and how many times it uses each of its sources.
+pub data Cheapest<Label: Key + Copy + Owned> { cost: Int, uses: Map<Label, Nat> }
+
+pub data CostOverflow {}
+
+CostOverflow is Shown {
+  fn text(self) -> Text { "the cheapest derivation's cost doesn't fit in an Int" }
+}
+
+// Returns a cheapest derivation, or none if the result has no derivation. A derivation pays for a
+// source each time it uses it, and a cost may be negative. Of two alternatives that cost the same,
+// the first is chosen.
+pub fn Graph.cheapest(self, tag: Tag, cost_of: readonly fn(Label) -> Int) -> Cheapest<Label>?
+    fails CostOverflow {
+  require @has(tag)
+  claim if succeeds { (result is none) == (@derivations(tag).size == 0) }
+  claim if succeeds and result is some(cheapest) {
+    (any derivation in @derivations(tag) { derivation.cost(cost_of) == cheapest.cost })
+      and every derivation in @derivations(tag) { derivation.cost(cost_of) >= cheapest.cost }
+  }
+
+  claim fails
+    == (@expression(tag).least_cost(cost_of) is some(least)
+      and not Int.min_value() <= least <= Int.max_value())
+
+  proof least_cost_is_least(@expression(tag), cost_of)
+
+  parts = operands_first(@count_uses([tag]).keys())
+  costs = @least_costs(parts, cost_of, label => :reachable(Integer.from_int(cost_of(label))))
+  :reachable(total) = costs[tag] else return none
+  cost = total.to_int() else fail CostOverflow {}
+  Cheapest { cost, uses: @cheapest_uses(tag, parts, costs) }
+}
+
+// Costs are exact, so that an alternative too dear for an Int doesn't spoil a cheap one.
+type Cost = unreachable | reachable(Integer)
+
+fn Cost.is_less_than(self, other: Cost) -> Bool {
+  :reachable(mine) = self else return false
+  :reachable(theirs) = other else return true
+  mine.compare(theirs) < 0
+}
+
+data Costing {}
+
+Costing is Semiring {
+  fn zero(self) -> Cost { :unreachable }
+  fn one(self) -> Cost { :reachable(Integer.from_int(0)) }
+
+  fn plus(self, take a: Cost, take b: Cost) -> Cost {
+    if b.is_less_than(a) { b } else { a }
+  }
+
+  fn times(self, take a: Cost, take b: Cost) -> Cost {
+    if a is :reachable(left) and b is :reachable(right) {
+      :reachable(left.add(right))
+    } else {
+      :unreachable
+    }
+  }
+}
+
+fn Graph.least_costs(
+  self,
+  parts: [Tag],
+  _cost_of: readonly fn(Label) -> Int,
+  exact_cost_of: readonly fn(Label) -> Cost,
+) -> Map<Tag, Cost> {
+  proved require every label: Label {
+    if try_source(label, exact_cost_of) is some(cost) { cost.amount() == _cost_of(label) }
+  }
+
+  claim every part, cost in result { cost.amount() == @expression(part).least_cost(_cost_of) } by {
+    costing_is_right(@expression(part), _cost_of, exact_cost_of)
+  }
+
+  @values(parts, Costing {}, exact_cost_of)
+}
+
+// Walks from the result to its sources, by the cheaper side of each sum. A part is reached after
+// all that use it, so it's visited once even if the derivation uses it many times.
+fn Graph.cheapest_uses(self, tag: Tag, parts: [Tag], costs: Map<Tag, Cost>) -> Map<Label, Nat> {
+  var pending = Map<Tag, Nat>(), sources = List<(Label, Nat)>()
+  pending[tag] = Nat.from_u64(1)
+  for part in reverse parts {
+    uses = pending.swap_remove(part) else continue
+    match @nodes.key_at(part.index) {
+      :zero | :one => {}
+      :source(label) => sources.push((label, uses))
+      :sum(a, b) =>
+        add_uses(edit pending, if costs[b].is_less_than(costs[a]) { b } else { a }, uses)
+      :product(a, b) => {
+        add_uses(edit pending, a, uses)
+        add_uses(edit pending, b, uses)
+      }
+    }
+  }
+
+  sources.reverse()
+  Map.of_pairs(sources)
+}
+
+fn add_uses(edit pending: Map<Tag, Nat>, part: Tag, uses: Nat) {
+  edit total = pending.get_or_insert(part, Nat.zero())
+  total = total.add(uses)
+}
+
+pub spec fn Derivation.cost(self, cost_of: fn(Label) -> Int) -> Int { @sources.sum(cost_of) }
+
+// The least cost of any derivation, as `least_cost_is_least` shows.
+pub spec fn Expression.least_cost(self, cost_of: fn(Label) -> Int) -> Int? {
+  match self {
+    :zero => none
+    :one => 0
+    :source(label) => cost_of(label)
+    :sum(a, b) => {
+      left = a.least_cost(cost_of) else return b.least_cost(cost_of)
+      min(left, b.least_cost(cost_of) else left)
+    }
+    :product(a, b) => (try a.least_cost(cost_of)) + (try b.least_cost(cost_of))
+  }
+}
+
+spec fn Cost.amount(self) -> Int? {
+  if self is :reachable(cost) { cost.value() } else { none }
+}
+
+spec fn is_least<Label: Key + Copy + Owned>(
+  amount: Int?,
+  derivations: [Derivation<Label>],
+  cost_of: fn(Label) -> Int,
+) -> Bool {
+  least = amount else return derivations.size == 0
+  (any derivation in derivations { derivation.cost(cost_of) == least })
+    and every derivation in derivations { derivation.cost(cost_of) >= least }
+}
+
+proof fn least_cost_is_least<Label: Key + Copy + Owned>(
+  expression: Expression<Label>,
+  cost_of: fn(Label) -> Int,
+) {
+  claim is_least(expression.least_cost(cost_of), expression.derivations(), cost_of)
+
+  if expression is :sum(a, b) | :product(a, b) {
+    least_cost_is_least(a, cost_of)
+    least_cost_is_least(b, cost_of)
+    if a.least_cost(cost_of) is some(left) and b.least_cost(cost_of) is some(right) {
+      pairings_cost_at_least(a.derivations(), b.derivations(), cost_of, left, right)
+      some_pairing_costs(a.derivations(), b.derivations(), cost_of, left, right)
+    }
+  }
+}
+
+proof fn pairings_cost_at_least<Label: Key + Copy + Owned>(
+  firsts: [Derivation<Label>],
+  seconds: [Derivation<Label>],
+  cost_of: fn(Label) -> Int,
+  left: Int,
+  right: Int,
+) {
+  require every first in firsts { first.cost(cost_of) >= left }
+  require every second in seconds { second.cost(cost_of) >= right }
+  claim every both in pairings(firsts, seconds) { both.cost(cost_of) >= left + right }
+
+  if firsts.last() is some(last) {
+    pairings_cost_at_least(firsts[..firsts.size - 1], seconds, cost_of, left, right)
+    prove every second in seconds {
+      last.joined(second).cost(cost_of) == last.cost(cost_of) + second.cost(cost_of)
+    }
+  }
+}
+
+proof fn some_pairing_costs<Label: Key + Copy + Owned>(
+  firsts: [Derivation<Label>],
+  seconds: [Derivation<Label>],
+  cost_of: fn(Label) -> Int,
+  left: Int,
+  right: Int,
+) {
+  require any first in firsts { first.cost(cost_of) == left }
+  require any second in seconds { second.cost(cost_of) == right }
+  claim any both in pairings(firsts, seconds) { both.cost(cost_of) == left + right }
+
+  if firsts.last() is some(last) {
+    if last.cost(cost_of) != left {
+      some_pairing_costs(firsts[..firsts.size - 1], seconds, cost_of, left, right)
+    }
+
+    prove every second in seconds {
+      last.joined(second).cost(cost_of) == last.cost(cost_of) + second.cost(cost_of)
+    }
+  }
+}
+
+proof fn costing_is_right<Label: Key + Copy + Owned>(
+  expression: Expression<Label>,
+  cost_of: fn(Label) -> Int,
+  exact_cost_of: fn(Label) -> Cost,
+) {
+  require every label: Label {
+    if try_source(label, exact_cost_of) is some(cost) { cost.amount() == cost_of(label) }
+  }
+
+  claim if expression.computed(Costing {}, exact_cost_of) is some(cost) {
+    cost.amount() == expression.least_cost(cost_of)
+  }
+}
