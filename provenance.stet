@@ -5,7 +5,7 @@
 
 pub module
 
-part src/meaning, src/evaluation, src/counting, src/survival, src/cost, src/confidence
+part src/meaning, src/evaluation, src/counting, src/survival, src/cost, src/confidence, src/sources
 
 // Stands for an expression in a Graph. It's only a position, so use it with the graph that made
 // it, and no other.

@@ -1,0 +1,89 @@
+// Finds the sources that a result may use, and those that it can't do without.
+
+part of provenance
+
+import ./label_sets
+
+// Returns the sources that some derivation uses, in the order they were first tagged.
+pub fn Graph.sources(self, tag: Tag) -> List<Label> {
+  require @has(tag)
+
+  var labels = List<Label>()
+  for part in operands_first(@count_uses([tag]).keys()) {
+    if @nodes.key_at(part.index) is :source(label) { labels.push(label) }
+  }
+
+  labels
+}
+
+// Returns the sources that every derivation uses, so that withdrawing any one loses the result. It
+// returns none if the result has no derivation, where an empty set would say that it's safe.
+pub fn Graph.indispensable(self, tag: Tag) -> Set<Label>? {
+  require @has(tag)
+  claim (result is none) == (@derivations(tag).size == 0)
+  claim if result is some(needed) {
+    every label: Label {
+      needed.has(label) == every derivation in @derivations(tag) { derivation.sources.has(label) }
+    }
+  } by {
+    holds_by_a_derivation(@expression(tag), :all_but_one(label))
+  }
+
+  @indispensable_by(tag, label => some(label_sets.set_of(label)))
+}
+
+// A value is the set of indispensable sources, or none for a result with no derivation.
+data Needing<Label: Key + Copy + Owned> {}
+
+Needing<Label: Key + Copy + Owned> is Semiring {
+  fn zero(self) -> Set<Label>? { none }
+  fn one(self) -> Set<Label>? { Set<Label>() }
+
+  fn plus(self, take a: Set<Label>?, take b: Set<Label>?) -> Set<Label>? {
+    left = a else return b
+    right = b else return left
+    left.intersection(right)
+  }
+
+  fn times(self, take a: Set<Label>?, take b: Set<Label>?) -> Set<Label>? {
+    label_sets.union(try a, try b)
+  }
+}
+
+fn Graph.indispensable_by(self, tag: Tag, needs_of: fn(Label) -> Set<Label>?) -> Set<Label>? {
+  proved require every label: Label {
+    if try_source(label, needs_of) is some(needs) { are_needs_of(:source(label), needs) }
+  }
+
+  claim are_needs_of(@expression(tag), result)
+
+  proof needing_is_right(@expression(tag), needs_of)
+  @evaluate(tag, Needing<Label> {}, needs_of)
+}
+
+spec fn are_needs_of<Label: Key + Copy + Owned>(
+  expression: Expression<Label>,
+  needs: Set<Label>?,
+) -> Bool {
+  (needs is none) == (expression.derivations().size == 0) and every label: Label {
+    expression.holds(:all_but_one(label)) == (needs is some(needed) and not needed.has(label))
+  }
+}
+
+proof fn needing_is_right<Label: Key + Copy + Owned>(
+  expression: Expression<Label>,
+  needs_of: fn(Label) -> Set<Label>?,
+) {
+  require every label: Label {
+    if try_source(label, needs_of) is some(needs) { are_needs_of(:source(label), needs) }
+  }
+
+  claim if expression.computed(Needing<Label> {}, needs_of) is some(needs) {
+    are_needs_of(expression, needs)
+  }
+
+  if expression is :sum(a, b) | :product(a, b) {
+    needing_is_right(a, needs_of)
+    needing_is_right(b, needs_of)
+  }
+}
