@@ -1,0 +1,173 @@
+// Stores sets, and says whether any of them is inside a given set without looking at them all.
+//
+// It's a trie in which each stored set is a path of its labels, in any order. A search follows only
+// the edges whose labels are in the given set.
+
+pub type SubsetIndex<Label: Key + Copy + Owned> { nodes: List<Node<Label>> }
+  claim is_trie(@nodes)
+
+type Node<Label: Key + Copy + Owned> {
+  children: Map<Label, Size>,
+  ends_a_set: Bool,
+  parent: ProofOnly<Size>,
+  path: ProofOnly<List<Label>>,
+}
+
+const root = 0
+
+pub fn SubsetIndex.new() -> SubsetIndex<Label> {
+  claim every set: Set<Label> { not result.covers(set) }
+
+  SubsetIndex {
+    nodes: [
+      Node { children: Map(), ends_a_set: false, parent: proof_only(root), path: proof_only([]) },
+    ],
+  }
+}
+
+pub fn SubsetIndex.add(edit self, set: Set<Label>) {
+  claim every other: Set<Label> {
+    @covers(other) == ((old self).covers(other) or other.has_all(set))
+  }
+
+  var at: Size = root
+  for label in set {
+    invariant is_trie(@nodes) and only_branches_were_added(old @nodes, @nodes) and at < @nodes.size
+    invariant every each in @nodes[at].path { set.has(each) }
+    invariant every each in set { _rest.has(each) or @nodes[at].path.has(each) }
+
+    at = child_or_insert(edit @nodes, at, label)
+  }
+
+  @nodes[at].ends_a_set = true
+}
+
+fn child_or_insert<Label: Key + Copy + Owned>(
+  edit nodes: List<Node<Label>>,
+  parent: Size,
+  label: Label,
+) -> Size {
+  proved require is_trie(nodes) and parent < nodes.size
+  claim is_trie(nodes) and only_branches_were_added(old nodes, nodes)
+  claim result < nodes.size and nodes[result].path == (old nodes)[parent].path + [label]
+
+  if nodes[parent].children.get(label) is some(child) { return child }
+  child = nodes.size
+  nodes[parent].children[label] = child
+  nodes.push(Node {
+    children: Map(),
+    ends_a_set: false,
+    parent: proof_only(parent),
+    path: proof_only(nodes[parent].path + [label]),
+  })
+
+  child
+}
+
+// Returns whether some stored set has only labels that are in this one.
+pub fn SubsetIndex.has_subset_of(self, set: Set<Label>) -> Bool {
+  claim result == @covers(set)
+
+  var reached: List<Size> = [root], visited: Size = 0
+  while visited < reached.size {
+    invariant visited <= reached.size and reached.has(root)
+    invariant every at in reached { at < @nodes.size and @nodes[at].is_within(set) }
+    invariant every at in reached[..visited] { @nodes[at].is_explored(set, reached) }
+
+    node = @nodes[reached[visited]]
+    if node.ends_a_set { return true }
+    node.push_children_in(set, edit reached)
+    visited += 1
+  }
+
+  prove every at in 0..@nodes.size {
+    if @nodes[at].is_within(set) { reached.has(at) }
+  } by {
+    search_is_complete(@nodes, set, reached, at)
+  }
+
+  false
+}
+
+// Goes through whichever is smaller, since the root may have a million children and a set may have
+// a million labels.
+fn Node.push_children_in(self, set: Set<Label>, edit reached: List<Size>) {
+  claim (old reached).is_prefix_of(reached)
+  claim every label, child in @children {
+    if set.has(label) { reached.has(child) }
+  }
+
+  claim every at in reached {
+    (old reached).has(at) or any label, child in @children { child == at and set.has(label) }
+  }
+
+  if @children.size <= set.size {
+    for label, child in @children {
+      if set.has(label) { reached.push(child) }
+    }
+  } else {
+    for label in set {
+      invariant every each, child in @children {
+        if set.has(each) and not _rest.has(each) { reached.has(child) }
+      }
+
+      if @children.get(label) is some(child) { reached.push(child) }
+    }
+  }
+}
+
+// Whether some stored set is inside this one.
+pub spec fn SubsetIndex.covers(self, set: Set<Label>) -> Bool {
+  any node in @nodes { node.ends_a_set and node.is_within(set) }
+}
+
+spec fn Node.is_within(self, set: Set<Label>) -> Bool {
+  every label in @path { set.has(label) }
+}
+
+spec fn Node.is_explored(self, set: Set<Label>, reached: [Size]) -> Bool {
+  not @ends_a_set and every label, child in @children {
+    if set.has(label) { reached.has(child) }
+  }
+}
+
+// Each edge adds its label to the path, and each node but the root has an edge from an earlier one.
+spec fn is_trie<Label: Key + Copy + Owned>(nodes: [Node<Label>]) -> Bool {
+  nodes.size > 0
+    and nodes[root].path.size == 0
+    and (every node in nodes {
+      every label, child in node.children {
+        child < nodes.size and nodes[child].path == node.path + [label]
+      }
+    })
+    and every at in 1..nodes.size {
+      nodes[at].parent < at
+        and nodes[at].path.last() is some(label)
+        and nodes[nodes[at].parent].children.get(label) == at
+    }
+}
+
+spec fn only_branches_were_added<Label: Key + Copy + Owned>(
+  before: [Node<Label>],
+  after: [Node<Label>],
+) -> Bool {
+  before.size <= after.size
+    and (every at, node in before {
+      after[at].path == node.path and after[at].ends_a_set == node.ends_a_set
+    })
+    and every at in before.size..after.size { not after[at].ends_a_set }
+}
+
+proof fn search_is_complete<Label: Key + Copy + Owned>(
+  nodes: [Node<Label>],
+  set: Set<Label>,
+  reached: [Size],
+  at: Size,
+) {
+  require is_trie(nodes), at < nodes.size, reached.has(root)
+  require every each in reached { each < nodes.size and nodes[each].is_explored(set, reached) }
+  decreases at
+  claim if nodes[at].is_within(set) { reached.has(at) }
+
+  if at != root { search_is_complete(nodes, set, reached, nodes[at].parent) }
+}
