@@ -1,0 +1,56 @@
+// Drops the sets in a list that contain another.
+
+import ./subset_index { SubsetIndex }
+
+// Returns the sets that contain no other, once each, with the smallest first.
+pub fn minimal<Label: Key + Copy + Owned>(take sets: List<Set<Label>>) -> List<Set<Label>> {
+  claim every other: Set<Label> { covers(result, other) == covers(old sets, other) }
+  claim none_contains_another(result) and are_smallest_first(result)
+
+  if sets.size <= 1 { return sets }
+
+  // In this order, a set comes after any that it contains.
+  sets.sort_by_int(set => set.size)
+  spec sorted = sets
+
+  var kept = List<Set<Label>>(), index = SubsetIndex<Label>.new()
+  for done, set in take sets {
+    invariant every other: Set<Label> { index.covers(other) == covers(kept, other) }
+    invariant every other: Set<Label> { covers(kept, other) == covers(sorted[..done], other) }
+    invariant none_contains_another(kept) and are_smallest_first(kept)
+    invariant every smaller in kept {
+      every later in sorted[done..] { smaller.size <= later.size }
+    }
+
+    if index.has_subset_of(set) { continue }
+    prove every smaller in kept { not smaller.has_all(set) } by { no_room_for_more(smaller, set) }
+    index.add(set)
+    kept.push(set)
+  }
+
+  kept
+}
+
+// Whether one of the sets is inside the other set.
+pub spec fn covers<Label: Key + Copy + Owned>(sets: [Set<Label>], other: Set<Label>) -> Bool {
+  any set in sets { other.has_all(set) }
+}
+
+pub spec fn none_contains_another<Label: Key + Copy + Owned>(sets: [Set<Label>]) -> Bool {
+  every i in 0..sets.size {
+    every j in 0..sets.size { i == j or not sets[i].has_all(sets[j]) }
+  }
+}
+
+pub spec fn are_smallest_first<Label: Key + Copy + Owned>(sets: [Set<Label>]) -> Bool {
+  every j in 0..sets.size {
+    every i in 0..j { sets[i].size <= sets[j].size }
+  }
+}
+
+// A set that contains one at least as large has nothing else.
+proof fn no_room_for_more<Label: Key + Copy + Owned>(outer: Set<Label>, inner: Set<Label>) {
+  claim if outer.has_all(inner) and outer.size <= inner.size { inner.has_all(outer) }
+
+  if outer.has_all(inner) { pigeonhole(inner.keys(), label => label, outer.keys()) }
+}
