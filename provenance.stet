@@ -5,7 +5,14 @@
 
 pub module
 
-part src/meaning, src/evaluation, src/counting, src/survival, src/cost, src/confidence, src/sources
+part src/meaning
+part src/evaluation
+part src/counting
+part src/survival
+part src/cost
+part src/confidence
+part src/sources
+part src/groups
 
 // Stands for an expression in a Graph. It's only a position, so use it with the graph that made
 // it, and no other.

@@ -1,0 +1,83 @@
+// Adds and multiplies the groups of sources that are enough for a result.
+
+import ./label_sets
+import ./minimal_sets { are_smallest_first, covers, minimal, none_contains_another }
+
+// Each of the groups is enough for a result, but some may contain others. Dropping those after
+// every step would make a long sum quadratic, so that waits until the list has doubled.
+pub type Family<Label: Key + Copy + Owned> { groups: List<Set<Label>>, size_when_reduced: Size }
+
+pub fn Family.of(take groups: List<Set<Label>>) -> Family<Label> {
+  claim every set: Set<Label> { result.is_met_by(set) == covers(old groups, set) }
+
+  reduced = minimal(groups)
+  Family { size_when_reduced: reduced.size, groups: reduced }
+}
+
+// Returns the groups that contain no other, with the smallest first.
+pub fn Family.into_minimal(take self) -> List<Set<Label>> {
+  claim every set: Set<Label> { covers(result, set) == (old self).is_met_by(set) }
+  claim none_contains_another(result) and are_smallest_first(result)
+
+  minimal(take @groups)
+}
+
+pub fn Family.plus(take self, take other: Family<Label>) -> Family<Label> {
+  claim every set: Set<Label> {
+    result.is_met_by(set) == ((old self).is_met_by(set) or (old other).is_met_by(set))
+  }
+
+  var larger = self, smaller = other
+  if larger.groups.size < smaller.groups.size { swap(edit larger, edit smaller) }
+  larger.groups.append(take smaller.groups)
+  if larger.groups.size > 2 * larger.size_when_reduced {
+    Family.of(take larger.groups)
+  } else {
+    larger
+  }
+}
+
+pub fn Family.times(take self, take other: Family<Label>) -> Family<Label> {
+  claim every set: Set<Label> {
+    result.is_met_by(set) == ((old self).is_met_by(set) and (old other).is_met_by(set))
+  }
+
+  if other.groups.size == 1 { return @with_group(other.groups.remove(0)) }
+  if @groups.size == 1 { return other.with_group(@groups.remove(0)) }
+  Family.of(unions_of_pairs(@into_minimal(), other.into_minimal()))
+}
+
+// Adds the labels to every group in place, so that a long product takes linear time.
+fn Family.with_group(take self, take labels: Set<Label>) -> Family<Label> {
+  claim every set: Set<Label> {
+    result.is_met_by(set) == ((old self).is_met_by(set) and set.has_all(old labels))
+  }
+
+  if @groups.size == 1 {
+    only = @groups.remove(0)
+    @groups.push(label_sets.union(only, labels))
+  } else {
+    for edit group in @groups { group.add_all(labels) }
+  }
+
+  self
+}
+
+fn unions_of_pairs<Label: Key + Copy + Owned>(
+  lefts: [Set<Label>],
+  rights: [Set<Label>],
+) -> List<Set<Label>> {
+  claim every set: Set<Label> {
+    covers(result, set) == (covers(lefts, set) and covers(rights, set))
+  }
+
+  var unions = List<Set<Label>>()
+  for left in lefts {
+    for right in rights { unions.push(left.union(right)) }
+  }
+
+  unions
+}
+
+// Whether the set has all of some group.
+pub spec fn Family.is_met_by(self, set: Set<Label>) -> Bool { covers(@groups, set) }

@@ -1,0 +1,77 @@
+// Lists the smallest groups of sources that are enough for a result.
+
+part of provenance
+
+import ./families { Family }
+import ./label_sets
+import ./minimal_sets { are_smallest_first, none_contains_another }
+
+// Returns every group of sources that's enough for the result and has no source to spare, with the
+// smallest first. A result with no derivation has no groups, and one that needs no source has just
+// the empty group.
+pub fn Graph.sufficient_groups(self, tag: Tag) -> List<Set<Label>> {
+  require @has(tag)
+
+  // A set of sources is enough exactly when it has all of a listed group.
+  claim every available: Set<Label> {
+    (any group in result { available.has_all(group) })
+      == any derivation in @derivations(tag) { derivation.uses_only(available) }
+  } by {
+    holds_by_a_derivation(@expression(tag), :only(available))
+  }
+
+  claim none_contains_another(result) and are_smallest_first(result)
+
+  @family_by(tag, label => Family.of([label_sets.set_of(label)])).into_minimal()
+}
+
+data Grouping<Label: Key + Copy + Owned> {}
+
+Grouping<Label: Key + Copy + Owned> is Semiring {
+  fn zero(self) -> Family<Label> { Family.of([]) }
+  fn one(self) -> Family<Label> { Family.of([Set<Label>()]) }
+  fn plus(self, take a: Family<Label>, take b: Family<Label>) -> Family<Label> { a.plus(b) }
+  fn times(self, take a: Family<Label>, take b: Family<Label>) -> Family<Label> { a.times(b) }
+}
+
+fn Graph.family_by(self, tag: Tag, family_of: fn(Label) -> Family<Label>) -> Family<Label> {
+  proved require every label: Label {
+    if try_source(label, family_of) is some(family) { is_family_of(:source(label), family) }
+  }
+
+  claim is_family_of(@expression(tag), result)
+
+  proof grouping_is_right(@expression(tag), family_of)
+  @evaluate(tag, Grouping<Label> {}, family_of)
+}
+
+pub spec fn Derivation.uses_only(self, available: Set<Label>) -> Bool {
+  every label in @sources { available.has(label) }
+}
+
+spec fn is_family_of<Label: Key + Copy + Owned>(
+  expression: Expression<Label>,
+  family: Family<Label>,
+) -> Bool {
+  every available: Set<Label> {
+    family.is_met_by(available) == expression.holds(:only(available))
+  }
+}
+
+proof fn grouping_is_right<Label: Key + Copy + Owned>(
+  expression: Expression<Label>,
+  family_of: fn(Label) -> Family<Label>,
+) {
+  require every label: Label {
+    if try_source(label, family_of) is some(family) { is_family_of(:source(label), family) }
+  }
+
+  claim if expression.computed(Grouping<Label> {}, family_of) is some(family) {
+    is_family_of(expression, family)
+  }
+
+  if expression is :sum(a, b) | :product(a, b) {
+    grouping_is_right(a, family_of)
+    grouping_is_right(b, family_of)
+  }
+}

@@ -1,0 +1,48 @@
+import provenance { Graph, Tag }
+import ./pipelines { Step, all_sets, run }
+
+test "the groups are the sufficient sets that have no source to spare" (steps: List<Step>) {
+  pipeline = run(steps)
+  sets = all_sets()
+  for i, tag in pipeline.tags {
+    sufficient =
+      sets.filter(set => pipeline.derivations[i].any(way => way.all(source => set.has(source))))
+    expected =
+      sufficient.filter(set => sufficient.all(other => other == set or not set.has_all(other)))
+
+    groups = pipeline.graph.sufficient_groups(tag)
+    expect groups.map(group => group.size) == expected.map(group => group.size)
+    expect expected.all(group => groups.has(group))
+  }
+}
+
+test "a group that contains another isn't listed, but a larger one that doesn't is" {
+  var graph = Graph<Text>.new()
+  a = graph.source("a")
+  b = graph.source("b")
+  c = graph.source("c")
+  ways = [graph.times(b, c), graph.times(a, b), a, graph.times(c, b)]
+  either = graph.sum(ways)
+  expect graph.sufficient_groups(either) == [Set<Text>.of(["a"]), Set<Text>.of(["b", "c"])]
+}
+
+test "zero has no groups, and the empty group leaves no room for others" {
+  var graph = Graph<Text>.new()
+  a = graph.source("a")
+  optional = graph.plus(a, Tag.one())
+  expect graph.sufficient_groups(Tag.zero()).is_empty()
+  expect graph.sufficient_groups(optional) == [Set<Text>()]
+}
+
+test "repeated alternatives don't pile up" {
+  var graph = Graph<Int>.new()
+  sources = [graph.source(1), graph.source(2)]
+  var tag = graph.sum(sources)
+  for _ in 0..200 {
+    doubled = graph.plus(tag, tag)
+    tag = graph.times(doubled, doubled)
+  }
+
+  for _ in 0..200 { tag = graph.plus(tag, tag) }
+  expect graph.sufficient_groups(tag).size == 2
+}
