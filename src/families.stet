@@ -1,7 +1,7 @@
 // Adds and multiplies the groups of sources that are enough for a result.
 
 import ./label_sets
-import ./minimal_sets { are_smallest_first, covers, minimal, none_contains_another }
+import ./minimal_sets { are_smallest_first, covers, minimal, none_contains_another, split_by_cover }
 
 // Each of the groups is enough for a result, but some may contain others. Dropping those after
 // every step would make a long sum quadratic, so that waits until the list has doubled.
@@ -44,7 +44,14 @@ pub fn Family.times(take self, take other: Family<Label>) -> Family<Label> {
 
   if other.groups.size == 1 { return @with_group(other.groups.remove(0)) }
   if @groups.size == 1 { return other.with_group(@groups.remove(0)) }
-  Family.of(unions_of_pairs(@into_minimal(), other.into_minimal()))
+
+  // A group that's enough for both sides needs no partner. So a sum that's joined to itself, or to
+  // one that's nearly the same, doesn't make every pair only to drop it.
+  lefts = @into_minimal()
+  rights = other.into_minimal()
+  left = split_by_cover(lefts, rights)
+  right = split_by_cover(rights, lefts)
+  Family.of(left.covered + right.covered + unions_of_pairs(left.others, right.others))
 }
 
 // Adds the labels to every group in place, so that a long product takes linear time.

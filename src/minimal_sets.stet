@@ -1,4 +1,4 @@
-// Drops the sets in a list that contain another.
+// Finds the sets in a list that contain another.
 
 import ./subset_index { SubsetIndex }
 
@@ -29,6 +29,42 @@ pub fn minimal<Label: Key + Copy + Owned>(take sets: List<Set<Label>>) -> List<S
   }
 
   kept
+}
+
+pub data Split<Label: Key + Copy + Owned> { covered: List<Set<Label>>, others: List<Set<Label>> }
+
+// Separates the sets that contain one of the subsets from those that don't.
+pub fn split_by_cover<Label: Key + Copy + Owned>(
+  sets: [Set<Label>],
+  subsets: [Set<Label>],
+) -> Split<Label> {
+  claim every other: Set<Label> {
+    covers(sets, other) == (covers(result.covered, other) or covers(result.others, other))
+  }
+
+  claim every other: Set<Label> {
+    if covers(result.covered, other) { covers(subsets, other) }
+  }
+
+  var index = SubsetIndex<Label>.new()
+  for done, subset in subsets {
+    invariant every other: Set<Label> { index.covers(other) == covers(subsets[..done], other) }
+
+    index.add(subset)
+  }
+
+  var split = Split<Label> { covered: [], others: [] }
+  for done, set in sets {
+    invariant every other: Set<Label> {
+      covers(sets[..done], other) == (covers(split.covered, other) or covers(split.others, other))
+    }
+
+    invariant every covered in split.covered { covers(subsets, covered) }
+
+    if index.has_subset_of(set) { split.covered.push(set) } else { split.others.push(set) }
+  }
+
+  split
 }
 
 // Whether one of the sets is inside the other set.

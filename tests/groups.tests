@@ -46,3 +46,13 @@ test "repeated alternatives don't pile up" {
   for _ in 0..200 { tag = graph.plus(tag, tag) }
   expect graph.sufficient_groups(tag).size == 2
 }
+
+test "a long sum that's joined to nearly itself doesn't make every pair" {
+  var graph = Graph<Int>.new()
+  rows = List.filled_by(20_000, row => graph.source(row))
+  all_but_last = graph.sum(rows[..rows.size - 1])
+  all_but_first = graph.sum(rows[1..])
+  joined = graph.times(all_but_last, all_but_first)
+  groups = graph.sufficient_groups(joined)
+  expect groups.size == 19_999 and groups.last() == Set<Int>.of([0, 19_999])
+}
