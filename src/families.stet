@@ -7,6 +7,18 @@ import ./minimal_sets { are_smallest_first, covers, minimal, none_contains_anoth
 // every step would make a long sum quadratic, so that waits until the list has doubled.
 pub type Family<Label: Key + Copy + Owned> { groups: List<Set<Label>>, size_when_reduced: Size }
 
+pub data TooManyGroups { max_groups: Size }
+
+TooManyGroups is Shown {
+  fn text(self) -> Text {
+    "finding the sufficient groups takes more than max_groups ({@max_groups})"
+  }
+}
+
+fn check_limit(count: i128, max_groups: Size?) fails TooManyGroups {
+  if max_groups is some(limit) and count > limit { fail TooManyGroups { max_groups: limit } }
+}
+
 pub fn Family.of(take groups: List<Set<Label>>) -> Family<Label> {
   claim every set: Set<Label> { result.is_met_by(set) == covers(old groups, set) }
 
@@ -14,32 +26,50 @@ pub fn Family.of(take groups: List<Set<Label>>) -> Family<Label> {
   Family { size_when_reduced: reduced.size, groups: reduced }
 }
 
-// Returns the groups that contain no other, with the smallest first.
-pub fn Family.into_minimal(take self) -> List<Set<Label>> {
-  claim every set: Set<Label> { covers(result, set) == (old self).is_met_by(set) }
-  claim none_contains_another(result) and are_smallest_first(result)
-
-  minimal(take @groups)
+fn Family.within_limit(take groups: List<Set<Label>>, max_groups: Size?) -> Family<Label>
+    fails TooManyGroups {
+  family = Family.of(groups)
+  check_limit(family.groups.size, max_groups)
+  family
 }
 
-pub fn Family.plus(take self, take other: Family<Label>) -> Family<Label> {
-  claim every set: Set<Label> {
-    result.is_met_by(set) == ((old self).is_met_by(set) or (old other).is_met_by(set))
+// Returns the groups that contain no other, with the smallest first.
+pub fn Family.into_minimal(take self, max_groups: Size?) -> List<Set<Label>> fails TooManyGroups {
+  claim if succeeds {
+    every set: Set<Label> { covers(result, set) == (old self).is_met_by(set) }
+  }
+
+  claim if succeeds { none_contains_another(result) and are_smallest_first(result) }
+
+  groups = minimal(take @groups)
+  check_limit(groups.size, max_groups)
+  groups
+}
+
+pub fn Family.plus(take self, take other: Family<Label>, max_groups: Size?) -> Family<Label>
+    fails TooManyGroups {
+  claim if succeeds {
+    every set: Set<Label> {
+      result.is_met_by(set) == ((old self).is_met_by(set) or (old other).is_met_by(set))
+    }
   }
 
   var larger = self, smaller = other
   if larger.groups.size < smaller.groups.size { swap(edit larger, edit smaller) }
   larger.groups.append(take smaller.groups)
   if larger.groups.size > 2 * larger.size_when_reduced {
-    Family.of(take larger.groups)
+    Family.within_limit(take larger.groups, max_groups)
   } else {
     larger
   }
 }
 
-pub fn Family.times(take self, take other: Family<Label>) -> Family<Label> {
-  claim every set: Set<Label> {
-    result.is_met_by(set) == ((old self).is_met_by(set) and (old other).is_met_by(set))
+pub fn Family.times(take self, take other: Family<Label>, max_groups: Size?) -> Family<Label>
+    fails TooManyGroups {
+  claim if succeeds {
+    every set: Set<Label> {
+      result.is_met_by(set) == ((old self).is_met_by(set) and (old other).is_met_by(set))
+    }
   }
 
   if other.groups.size == 1 { return @with_group(other.groups.remove(0)) }
@@ -47,11 +77,13 @@ pub fn Family.times(take self, take other: Family<Label>) -> Family<Label> {
 
   // A group that's enough for both sides needs no partner. So a sum that's joined to itself, or to
   // one that's nearly the same, doesn't make every pair only to drop it.
-  lefts = @into_minimal()
-  rights = other.into_minimal()
+  lefts = @into_minimal(max_groups)
+  rights = other.into_minimal(max_groups)
   left = split_by_cover(lefts, rights)
   right = split_by_cover(rights, lefts)
-  Family.of(left.covered + right.covered + unions_of_pairs(left.others, right.others))
+  check_limit(i128(left.others.size) * right.others.size, max_groups)
+  pairs = unions_of_pairs(left.others, right.others)
+  Family.within_limit(left.covered + right.covered + pairs, max_groups)
 }
 
 // Adds the labels to every group in place, so that a long product takes linear time.

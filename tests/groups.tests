@@ -1,4 +1,4 @@
-import provenance { Graph, Tag }
+import provenance { Graph, Tag, TooManyGroups }
 import ./pipelines { Step, all_sets, run }
 
 test "the groups are the sufficient sets that have no source to spare" (steps: List<Step>) {
@@ -55,4 +55,45 @@ test "a long sum that's joined to nearly itself doesn't make every pair" {
   joined = graph.times(all_but_last, all_but_first)
   groups = graph.sufficient_groups(joined)
   expect groups.size == 19_999 and groups.last() == Set<Int>.of([0, 19_999])
+}
+
+test "a limit gives the whole answer or a failure, and never a shorter list" (
+  steps: List<Step>,
+  max_groups: u8,
+) {
+  limit = max_groups % 8
+  pipeline = run(steps)
+  for i, tag in pipeline.tags {
+    all = pipeline.graph.sufficient_groups(tag)
+    limited = pipeline.graph.sufficient_groups(tag, max_groups: limit) catch _ {
+      expect pipeline.derivations[i].size > limit
+      continue
+    }
+
+    expect limited == all and all.size <= limit
+  }
+}
+
+test "a limit stops groups that double at each stage, by a product or by a sum" {
+  var graph = Graph<Int>.new(), factored = Tag.one(), expanded = Tag.one()
+  for stage in 0..100 {
+    main = graph.source(2 * stage)
+    spare = graph.source(2 * stage + 1)
+    either = graph.plus(main, spare)
+    factored = graph.times(factored, either)
+    routes = [graph.times(expanded, main), graph.times(expanded, spare)]
+    expanded = graph.sum(routes)
+  }
+
+  expect graph.sufficient_groups(each(factored, expanded), max_groups: 1000) fails TooManyGroups {
+    max_groups: 1000,
+  }
+}
+
+test "a limit stops a large join before its pairs are made" {
+  var graph = Graph<Int>.new()
+  rows = List.filled_by(40_000, row => graph.source(row))
+  sides = [graph.sum(rows[..20_000]), graph.sum(rows[20_000..])]
+  joined = graph.product(sides)
+  expect graph.sufficient_groups(joined, max_groups: 20_000) fails TooManyGroups { .. }
 }
