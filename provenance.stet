@@ -13,6 +13,7 @@ part src/cost
 part src/confidence
 part src/sources
 part src/groups
+part src/formula
 
 // Stands for an expression in a Graph. It's only a position, so use it with the graph that made
 // it, and no other.

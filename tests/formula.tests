@@ -1,0 +1,86 @@
+import provenance { Graph, Tag }
+import ./pipelines { Source, Step, run }
+
+test "only a sum inside a product needs parentheses" {
+  var graph = Graph<Text>.new()
+  orders = graph.source("orders")
+  stock = [graph.source("east"), graph.source("west")]
+  either = graph.sum(stock)
+  ways = [graph.times(orders, either), orders, Tag.one()]
+  any_way = graph.sum(ways)
+  expect graph.formula(any_way) == "orders * (east + west) + orders + #one"
+  expect graph.formula(orders) == "orders"
+  expect graph.formula(Tag.zero()) == "#zero"
+}
+
+test "a common part is written once" {
+  var graph = Graph<Int>.new()
+  sources = [graph.source(7), graph.source(8)]
+  var tag = graph.sum(sources)
+  for _ in 0..2 { tag = graph.times(tag, tag) }
+  expect graph.formula(tag) == "#2 * #2\n#1 = 7 + 8\n#2 = #1 * #1"
+
+  for _ in 2..100 { tag = graph.times(tag, tag) }
+  expect graph.formula(tag).lines().size == 101
+}
+
+test "a formula reads back as the same derivations" (steps: List<Step>) {
+  pipeline = run(steps)
+  for i, tag in pipeline.tags {
+    expect read_formula(pipeline.graph.formula(tag)).sorted()
+      == pipeline.derivations[i].map(way => way.map(source => Int(source))).sorted()
+  }
+}
+
+// Derivations whose sources are numbers, so that they can be sorted.
+type Ways = List<List<Int>>
+
+fn read_formula(text: Str) -> Ways {
+  var known = Map<Text, Ways>()
+  known["#zero"] = []
+  known["#one"] = [[]]
+  for source in Source.all { known[source.name] = [[Int(source)]] }
+
+  lines = text.lines()
+  for line in lines[1..] {
+    (name, definition) = line.cut('=')
+    known[name.trim()] = read_line(definition else panic("a name needs a definition"), known)
+  }
+
+  read_line(lines[0], known)
+}
+
+fn read_line(line: Str, known: Map<Text, Ways>) -> Ways {
+  spaced = line.replace("(", "( ").replace(")", " )")
+  var words = spaced.words().map(word => "{word}").reversed()
+  ways = read_sum(edit words, known)
+  expect words.is_empty()
+  ways
+}
+
+// The next word is the last in the list.
+fn read_sum(edit words: List<Text>, known: Map<Text, Ways>) -> Ways {
+  var ways = read_factor(edit words, known)
+  while skip(edit words, "*") {
+    factor = read_factor(edit words, known)
+    ways = ways.flat_map(left => factor.map(right => left + right))
+  }
+
+  if skip(edit words, "+") { ways + read_sum(edit words, known) } else { ways }
+}
+
+fn read_factor(edit words: List<Text>, known: Map<Text, Ways>) -> Ways {
+  if not skip(edit words, "(") {
+    return known[words.pop() else panic("an operand is missing")]
+  }
+
+  ways = read_sum(edit words, known)
+  expect skip(edit words, ")")
+  ways
+}
+
+fn skip(edit words: List<Text>, word: Str) -> Bool {
+  if words.last() != word { return false }
+  _ = words.pop()
+  true
+}
