@@ -6,6 +6,7 @@
 pub module
 
 part src/meaning
+part src/laws
 part src/evaluation
 part src/counting
 part src/survival
@@ -89,20 +90,34 @@ pub fn Graph.times(edit self, a: Tag, b: Tag) -> Tag {
 // Adds the tags from left to right. The sum of no tags is zero.
 pub fn Graph.sum(edit self, tags: [Tag]) -> Tag {
   require tags.all(tag => @has(tag))
-  claim @has(result) and @extends(old self)
+  claim @has(result) and @expression(result) == (old self).sum_of(tags)
+  claim @extends(old self)
 
   var total = Tag.zero()
-  for tag in tags { total = @plus(total, tag) }
+  for done, tag in tags {
+    invariant @has(total) and @expression(total) == (old self).sum_of(tags[..done])
+    invariant @extends(old self)
+
+    total = @plus(total, tag)
+  }
+
   total
 }
 
 // Multiplies the tags from left to right. The product of no tags is one.
 pub fn Graph.product(edit self, tags: [Tag]) -> Tag {
   require tags.all(tag => @has(tag))
-  claim @has(result) and @extends(old self)
+  claim @has(result) and @expression(result) == (old self).product_of(tags)
+  claim @extends(old self)
 
   var total = Tag.one()
-  for tag in tags { total = @times(total, tag) }
+  for done, tag in tags {
+    invariant @has(total) and @expression(total) == (old self).product_of(tags[..done])
+    invariant @extends(old self)
+
+    total = @times(total, tag)
+  }
+
   total
 }
 

@@ -65,6 +65,16 @@ pub spec fn Graph.derivations(self, tag: Tag) -> [Derivation<Label>] {
   @expression(tag).derivations()
 }
 
+pub spec fn Graph.sum_of(self, tags: [Tag]) -> Expression<Label> {
+  last = tags.last() else return :zero
+  @sum_of(tags[..tags.size - 1]).plus(@expression(last))
+}
+
+pub spec fn Graph.product_of(self, tags: [Tag]) -> Expression<Label> {
+  last = tags.last() else return :one
+  @product_of(tags[..tags.size - 1]).times(@expression(last))
+}
+
 // Whether this graph has all the tags of an earlier one, with the same meanings.
 pub spec fn Graph.extends(self, earlier: Graph<Label>) -> Bool {
   @nodes.size >= earlier.nodes.size and every tag: Tag {
