@@ -66,7 +66,7 @@ fn Graph.values<Label: Key + Copy + Owned, S: Semiring, E>(
   }
 
   var uses = @count_uses(results), values = Map<Tag, S.Value>()
-  for part in operands_first(uses.keys()) {
+  for part in @evaluation_order(results, uses) {
     invariant every tag, value in values {
       identical(some(value), @expression(tag).computed(semiring, value_of))
     }
@@ -111,6 +111,32 @@ fn Graph.count_uses(self, results: [Tag]) -> Map<Tag, Int> {
   }
 
   uses
+}
+
+// Puts each part after its operands, and as near to its first use as it can, so that few values are
+// held at once. In the order they were made, a sum would hold the values of all its rows.
+fn Graph.evaluation_order(self, results: [Tag], take uses: Map<Tag, Int>) -> List<Tag> {
+  // The order is built from its end, and a part is ready once all its uses have been placed.
+  var order = List<Tag>(), ready = List<Tag>()
+  for tag in results { place_use(edit uses, edit ready, tag) }
+  while ready.pop() is some(part) {
+    order.push(part)
+    if @nodes.key_at(part.index) is :sum(a, b) | :product(a, b) {
+      // The taller operand is evaluated first, so that the other isn't held all that time.
+      (first, second) = if @heights[a.index] >= @heights[b.index] { (a, b) } else { (b, a) }
+      place_use(edit uses, edit ready, first)
+      place_use(edit uses, edit ready, second)
+    }
+  }
+
+  order.reverse()
+  order
+}
+
+fn place_use(edit uses: Map<Tag, Int>, edit ready: List<Tag>, part: Tag) {
+  edit remaining = uses[part]
+  remaining -= 1
+  if remaining == 0 { ready.push(part) }
 }
 
 // Puts parts in the order they were made, so that each comes after its operands.
