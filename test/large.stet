@@ -14,7 +14,7 @@ fn check(question: Str, is_right: Bool) {
 
 fn check_sum(graph: Graph<Int>, tag: Tag) {
   check("a sum's count", graph.count(tag).to_u64() == row_count)
-  check("a sum's cheapest", graph.cheapest(tag, row => -row)?.cost == 1 - row_count)
+  check("a sum's cheapest", graph.cheapest(tag, row => if row == 7 { -1 } else { row })?.cost == -1)
   check("a sum's confidence", graph.confidence(tag, row => if row == 7 { 0.5 } else { 0.0 }) == 0.5)
   check("a sum's survival", graph.survives(tag, Set<Int>.of([7])))
   check("a sum's indispensable sources", graph.indispensable(tag)?.size == 0)
