@@ -18,3 +18,17 @@
 5. A source is called indispensable exactly when every derivation uses it.
 6. The count is the number of derivations, and no derivation costs less than the cheapest.
 7. A common part is stored once and evaluated once, however many derivations pass through it.
+
+## Other rules
+- Equal labels are one source, and withdrawing a label that was never tagged does nothing.
+- Asking about a withdrawal doesn't change the graph, and a graph never shrinks.
+- Tags are equal if they were built the same way, apart from steps with zero and one. So `a * b` and
+  `b * a` are different tags.
+- A result with no derivation has a count and a confidence of 0, no groups, and none for its cheapest
+  derivation and its indispensable sources.
+- A cost may be negative. Of two alternatives that cost the same, the first is the cheapest.
+- A function that values labels is called once for each source of the result, in no promised order.
+- Groups of the same size, and the labels in a set, come in no promised order.
+- `max_groups` may also refuse a result that has few groups, if a part has more or a product has to
+  try more pairs. It never refuses one that has no more derivations than that.
+- In a formula, zero and one are `#zero` and `#one`.

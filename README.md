@@ -1,3 +1,95 @@
 # provenance
 
-A Stet package that records where results came from. SPEC.md says what it's for.
+A Stet package that records where results came from. Tag each input with a label of your own,
+multiply tags when inputs are used together, and add them when either would do. Later, ask any tag
+how many derivations it has, which is cheapest, or whether it survives losing some sources.
+
+Add it to a project with `stet add DIR acme/provenance`, where DIR is this folder and `acme` is a
+scope of your choice.
+
+```stet
+import acme/provenance { Graph }
+
+fn main() {
+  var graph = Graph<Text>.new()
+  orders = graph.source("orders")
+  east = graph.source("east")
+  west = graph.source("west")
+  in_stock = graph.plus(east, west)
+  ships = graph.times(orders, in_stock)
+
+  Console.print(graph.formula(ships))  // orders * (east + west)
+  Console.print("{graph.count(ships)}")  // 2
+  Console.print("{graph.survives(ships, Set<Text>.of(["east"]))}")  // true
+  Console.print("{graph.survives(ships, Set<Text>.of(["orders"]))}")  // false
+  Console.print("{graph.sufficient_groups(ships, max_groups: 1000).size}")  // 2
+}
+```
+
+demo/main.stet asks more questions, with its own type of label and its own semiring.
+
+## Calls
+A `Graph` holds the expressions of many results, and stores each common part once. A `Tag` is a
+small value to keep beside a row. **Use a tag only with the graph that made it.** In another graph
+it panics if it's out of range, and otherwise stands for something else.
+
+| To build | Call |
+|-|-|
+| An input | `source(label)`. A label is any value that can be a Map's key |
+| Inputs that are used together | `times(a, b)`, `product(tags)` |
+| Alternatives | `plus(a, b)`, `sum(tags)` |
+| A result with no derivation, or one that needs no source | `Tag.zero()`, `Tag.one()` |
+
+| To ask | Call |
+|-|-|
+| Whether it survives a withdrawal | `survives(tag, withdrawn)`, or `survivors(tags, withdrawn)` |
+| How many derivations it has | `count(tag)`, which is a `big.Nat` |
+| The cheapest derivation, and its cost | `cheapest(tag, cost_of)` |
+| The confidence of the most confident derivation | `confidence(tag, confidence_of)`, from 0 to 1 |
+| The sources that some derivation uses | `sources(tag)` |
+| The sources that every derivation uses | `indispensable(tag)` |
+| The groups that are enough, with no source to spare | `sufficient_groups(tag, max_groups)` |
+| Its expression, for a person to read | `formula(tag)` |
+| Its value in any `Semiring` | `evaluate(tag, semiring, value_of)`, or `evaluate_all(tags, …)` |
+
+`Survival`, `Counting` and `MostConfident` are ready-made semirings. In one of your own, zero and
+one have to act as they do in arithmetic. No other law is needed, because operands are never
+reordered or regrouped.
+
+## Size
+A question visits each part of its tag once, however deep it is, and nothing else in the graph. On a
+sum or a product of a million sources, each takes about a second or less. For many results that
+share parts, `survivors` and `evaluate_all` visit those parts once for all of them.
+
+- `indispensable` and `sufficient_groups` copy a shared part's sets for each use. On 10,000 rows that
+  share 10,000 sources, that takes a second or two.
+- Some answers are huge. A product of 100 pairs of alternatives has 2^100 groups, and squaring a tag
+  doubles the digits of its count. There's no limit unless you pass `max_groups`, and then the call
+  fails with `TooManyGroups` and never returns a shorter list.
+
+## What's proved
+These hold for every call that returns an answer.
+- `evaluate` and `evaluate_all` give what computing with those values from the start gives, if the
+  semiring's zero and one act as they should.
+- A tag stands for the sums and products that built it, whatever is added to the graph later.
+- A result survives exactly when some derivation avoids every withdrawn source.
+- No listed group contains another, the smallest come first, and a set of sources is enough for the
+  result exactly when it contains a listed group.
+- A source is indispensable exactly when every derivation uses it.
+- The count is the number of derivations.
+- The cheapest cost is that of a real derivation, and none costs less. `cheapest` fails exactly when
+  that cost doesn't fit in an Int. This proof needs a `cost_of` that can't panic on any label.
+
+The proofs are checked for labels that are Ints or the demo's feeds, for the package's semirings and
+the demo's, and for `evaluate` with a semiring of which nothing is known.
+
+## What's only tested
+Generated pipelines are compared with a model that lists every derivation, and test/large.stet tries
+a million sources. Only those tests and examples cover:
+- which sources the cheapest derivation uses, that `confidence` is that of the best derivation,
+  `sources` and `formula`;
+- that a common part is stored and evaluated once, and the time and memory that a question takes;
+- that a question ends without a panic, and that `evaluate` and `sufficient_groups` fail only for
+  the reasons given.
+
+That a tag is in range, and a confidence is from 0 to 1, is checked on every call.
