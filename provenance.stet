@@ -100,8 +100,7 @@ pub fn Graph.sum(edit self, tags: [Tag]) -> Tag {
   claim @extends(old self)
 
   var total = Tag.zero()
-  for done, tag in tags {
-    invariant @has(total) and @expression(total) == (old self).sum_of(tags[..done])
+  for tag in tags {
     invariant @extends(old self)
 
     total = @plus(total, tag)
@@ -117,8 +116,7 @@ pub fn Graph.product(edit self, tags: [Tag]) -> Tag {
   claim @extends(old self)
 
   var total = Tag.one()
-  for done, tag in tags {
-    invariant @has(total) and @expression(total) == (old self).product_of(tags[..done])
+  for tag in tags {
     invariant @extends(old self)
 
     total = @times(total, tag)

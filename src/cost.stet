@@ -168,11 +168,8 @@ proof fn pairings_cost_at_least<Label: Key + Copy + Owned>(
   require every second in seconds { second.cost(cost_of) >= right }
   claim every both in pairings(firsts, seconds) { both.cost(cost_of) >= left + right }
 
-  if firsts.last() is some(last) {
+  if firsts.size > 0 {
     pairings_cost_at_least(firsts[..firsts.size - 1], seconds, cost_of, left, right)
-    prove every second in seconds {
-      last.joined(second).cost(cost_of) == last.cost(cost_of) + second.cost(cost_of)
-    }
   }
 }
 
@@ -187,14 +184,8 @@ proof fn some_pairing_costs<Label: Key + Copy + Owned>(
   require any second in seconds { second.cost(cost_of) == right }
   claim any both in pairings(firsts, seconds) { both.cost(cost_of) == left + right }
 
-  if firsts.last() is some(last) {
-    if last.cost(cost_of) != left {
-      some_pairing_costs(firsts[..firsts.size - 1], seconds, cost_of, left, right)
-    }
-
-    prove every second in seconds {
-      last.joined(second).cost(cost_of) == last.cost(cost_of) + second.cost(cost_of)
-    }
+  if firsts.last() is some(last) and last.cost(cost_of) != left {
+    some_pairing_costs(firsts[..firsts.size - 1], seconds, cost_of, left, right)
   }
 }
 

@@ -59,8 +59,6 @@ pub fn split_by_cover<Label: Key + Copy + Owned>(
       covers(sets[..done], other) == (covers(split.covered, other) or covers(split.others, other))
     }
 
-    invariant every covered in split.covered { covers(subsets, covered) }
-
     if index.has_subset_of(set) { split.covered.push(set) } else { split.others.push(set) }
   }
 

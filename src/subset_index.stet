@@ -70,7 +70,6 @@ pub fn SubsetIndex.has_subset_of(self, set: Set<Label>) -> Bool {
 
   var reached: List<Size> = [root], visited: Size = 0
   while visited < reached.size {
-    invariant visited <= reached.size and reached.has(root)
     invariant every at in reached { at < @nodes.size and @nodes[at].is_within(set) }
     invariant every at in reached[..visited] { @nodes[at].is_explored(set, reached) }
 

@@ -107,12 +107,7 @@ proof fn allows_a_pairing<Label: Key + Copy + Owned>(
     == ((any first in firsts { supply.allows(first) })
       and (any second in seconds { supply.allows(second) }))
 
-  if firsts.last() is some(last) {
-    allows_a_pairing(firsts[..firsts.size - 1], seconds, supply)
-    prove every second in seconds {
-      supply.allows(last.joined(second)) == (supply.allows(last) and supply.allows(second))
-    }
-  }
+  if firsts.size > 0 { allows_a_pairing(firsts[..firsts.size - 1], seconds, supply) }
 }
 
 proof fn survival_is_right<Label: Key + Copy + Owned>(
