@@ -80,8 +80,9 @@ These hold for every call that returns an answer.
 - The cheapest cost is that of a real derivation, and none costs less. `cheapest` fails exactly when
   that cost doesn't fit in an Int. This proof needs a `cost_of` that can't panic on any label.
 
-The proofs are checked for labels that are Ints or the demo's feeds, for the package's semirings and
-the demo's, and for `evaluate` with a semiring of which nothing is known.
+The code is generic, and its proofs are checked for the uses in this folder: labels that are Ints or
+the demo's feeds, and the semirings and closures that are passed here. `evaluate` is also proved for
+a semiring of which nothing is known.
 
 ## What's only tested
 Generated pipelines are compared with a model that lists every derivation, and test/large.stet tries
