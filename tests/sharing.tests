@@ -1,0 +1,143 @@
+// A common part is stored once and evaluated once. The model here writes each expression out in
+// full, so two parts are the same exactly when their texts are.
+
+import provenance { Graph, Semiring, Tag }
+import ./pipelines { Source, Step, apply, pick, with_sources }
+
+// An expression's text, and that of each different source, sum and product in it.
+data Written { text: Text, parts: Set<Text> = Set() }
+
+fn combined(a: Written, symbol: Str, b: Written) -> Written {
+  text = "({a.text} {symbol} {b.text})"
+  var parts = a.parts.union(b.parts)
+  parts.add(text)
+  Written { text, parts }
+}
+
+fn written_step(earlier: [Written], step: Step) -> Written {
+  match step {
+    :zero => Written { text: "0" }
+    :one => Written { text: "1" }
+    :source(source) => Written { text: source.name, parts: Set<Text>.of([source.name]) }
+    :plus(x, y) => {
+      (a, b) = (pick(earlier, x), pick(earlier, y))
+      if a.text == "0" { b } else if b.text == "0" { a } else { combined(a, "+", b) }
+    }
+    :times(x, y) => {
+      (a, b) = (pick(earlier, x), pick(earlier, y))
+      if a.text == "0" or b.text == "0" { return Written { text: "0" } }
+      if a.text == "1" { b } else if b.text == "1" { a } else { combined(a, "*", b) }
+    }
+  }
+}
+
+data WrittenRun { graph: Graph<Source>, tags: List<Tag>, written: List<Written> }
+
+// Runs a pipeline twice in one graph, so that every part is built again. A text can double at each
+// step, so it leaves out a step whose text would be too long.
+fn run_twice(steps: [Step]) -> WrittenRun {
+  var graph = Graph<Source>.new(), tags = List<Tag>(), written = List<Written>()
+  for _ in 0..2 {
+    start = tags.size
+    for step in with_sources(steps) {
+      next = written_step(written[start..], step)
+      if next.text.size > 1000 { continue }
+      tag = apply(edit graph, tags[start..], step)
+      tags.push(tag)
+      written.push(next)
+    }
+  }
+
+  WrittenRun { graph, tags, written }
+}
+
+fn parts_of(results: [Written]) -> List<Text> {
+  Set.of(results.flat_map(each => each.parts.keys())).keys().sorted()
+}
+
+test "tags are equal exactly when they were built alike, and each part is stored once" (
+  steps: List<Step>,
+) {
+  WrittenRun { graph, tags, written } = run_twice(steps)
+  expect graph.part_count() == parts_of(written).size
+  for i, tag in tags {
+    expect tags.map(other => other == tag) == written.map(other => other.text == written[i].text)
+  }
+}
+
+// Records each part that's evaluated. It's readonly, so that a `cost_of` may use it.
+port Work {
+  did(part: Str) readonly
+}
+
+data Noted {}
+
+Noted is Work {
+  fn did(self, _part: Str) {}
+}
+
+with Work = Noted {}
+
+fn noted(take part: Text) -> Text {
+  Work.did(part)
+  part
+}
+
+// Returns the parts that the question evaluated, sorted, each as often as it was evaluated.
+fn work_of(question: fn()) -> List<Text> {
+  before = Work.did.calls.size
+  question()
+  Work.did.calls[before..].map(call => "{call.args.part}").sorted()
+}
+
+// Writes the expression out. A graph has dropped the steps that a zero or a one would change.
+data Writing {}
+
+Writing is Semiring {
+  fn zero(self) -> Text { "0" }
+  fn one(self) -> Text { "1" }
+  fn plus(self, take a: Text, take b: Text) -> Text { noted("({a} + {b})") }
+  fn times(self, take a: Text, take b: Text) -> Text { noted("({a} * {b})") }
+}
+
+test "evaluate does each of a result's parts once, and no others" (steps: List<Step>) {
+  WrittenRun { graph, tags, written } = run_twice(steps)
+  for i, tag in tags[..tags.size / 2] {
+    expect work_of(() => {
+      expect graph.evaluate(tag, Writing {}, source => noted(source.name)) == written[i].text
+    }) == parts_of([written[i]])
+  }
+}
+
+test "evaluate_all does a part once for all the results that share it" (
+  steps: List<Step>,
+  chosen: List<u8>,
+) {
+  WrittenRun { graph, tags, written } = run_twice(steps)
+  results = chosen.map(back => pick(tags, back))
+  expected = chosen.map(back => pick(written, back))
+  expect work_of(() => {
+    expect graph.evaluate_all(results, Writing {}, source => noted(source.name))
+      == expected.map(each => each.text)
+  }) == parts_of(expected)
+}
+
+test "cheapest and confidence ask once about each of a result's sources" (steps: List<Step>) {
+  WrittenRun { graph, tags, written } = run_twice(steps)
+  for i, tag in tags[..tags.size / 2] {
+    sources = parts_of([written[i]]).filter(part => Source.from_name(part) is not none)
+    expect work_of(() => {
+      _ = graph.cheapest(tag, source => {
+        Work.did(source.name)
+        Int(source)
+      })
+    }) == sources
+
+    expect work_of(() => {
+      _ = graph.confidence(tag, source => {
+        Work.did(source.name)
+        0.5
+      })
+    }) == sources
+  }
+}
