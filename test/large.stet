@@ -51,7 +51,8 @@ fn main() {
 
   sides = [graph.sum(rows[..1000]), graph.sum(rows[1000..2000])]
   joined = graph.product(sides)
-  check("a join's groups", graph.sufficient_groups(joined).size == 1000 * 1000)
+  pairs = 1000 * 1000
+  check("a join's groups", graph.sufficient_groups(joined, max_groups: pairs).size == pairs)
 
   choices = List.filled_by(100_000, stage => graph.plus(rows[2 * stage], rows[2 * stage + 1]))
   staged = graph.product(choices)

@@ -1,5 +1,5 @@
 import provenance { Graph, Tag, TooManyGroups }
-import ./pipelines { Step, all_sets, run }
+import ./pipelines { Step, all_sets, pick, run, with_sources }
 
 test "the groups are the sufficient sets that have no source to spare" (steps: List<Step>) {
   pipeline = run(steps)
@@ -72,6 +72,47 @@ test "a limit gives the whole answer or a failure, and never a shorter list" (
 
     expect limited == all and all.size <= limit
   }
+}
+
+// Each source is a table of 1 to 17 rows, so that results have hundreds of groups.
+test "a limit of the number of derivations is enough, and one below the groups isn't" (
+  steps: List<Step>,
+) {
+  var graph = Graph<(Int, Int)>.new(), tags = List<Tag>(), counts = List<Int>()
+  for step in with_sources(steps) {
+    (tag, count) = match step {
+      :zero => (Tag.zero(), 0)
+      :one => (Tag.one(), 1)
+      :source(source) => {
+        rows = List.filled_by(1 + 4 * Int(source), row => graph.source((Int(source), row)))
+        (graph.sum(rows), rows.size)
+      }
+      :plus(x, y) => (graph.plus(pick(tags, x), pick(tags, y)), pick(counts, x) + pick(counts, y))
+      :times(x, y) => (graph.times(pick(tags, x), pick(tags, y)), pick(counts, x) * pick(counts, y))
+    }
+
+    if count > 500 { continue }
+    tags.push(tag)
+    counts.push(count)
+
+    all = graph.sufficient_groups(tag)
+    expect graph.sufficient_groups(tag, max_groups: count) == all
+    if all.is_empty() { continue }
+    expect graph.sufficient_groups(tag, max_groups: all.size - 1) fails TooManyGroups { max_groups }
+      and max_groups == all.size - 1
+  }
+}
+
+test "a limit that's just enough allows a large sum, join or chain of choices" {
+  var graph = Graph<Int>.new()
+  rows = List.filled_by(1024, row => graph.source(row))
+  sides = [graph.sum(rows[..16]), graph.sum(rows[16..80])]
+  choices = List.filled_by(10, stage => graph.plus(rows[2 * stage], rows[2 * stage + 1]))
+  tags = [graph.sum(rows), graph.product(sides), graph.product(choices)]
+
+  tag = each(tags)
+  expect graph.sufficient_groups(tag, max_groups: each(1024, 1 << 56)).size == 1024
+  expect graph.sufficient_groups(tag, max_groups: 1023) fails TooManyGroups { max_groups: 1023 }
 }
 
 test "a limit stops groups that double at each stage, by a product or by a sum" {
