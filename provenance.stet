@@ -60,7 +60,7 @@ pub fn Graph.part_count(self) -> Int { @nodes.size - 2 }
 // Returns the tag of an input. Equal labels are the same source, and get the same tag.
 pub fn Graph.source(edit self, take label: Label) -> Tag {
   claim @has(result) and @expression(result) == :source(old label)
-  claim @extends(old self)
+  claim @extends(old self) and @stores_only(result, old self)
 
   @intern(:source(label))
 }
@@ -70,7 +70,7 @@ pub fn Graph.plus(edit self, a: Tag, b: Tag) -> Tag {
   require @has(a), @has(b)
   claim @has(result)
   claim @expression(result) == (old self).expression(a).plus((old self).expression(b))
-  claim @extends(old self)
+  claim @extends(old self) and @stores_only(result, old self)
 
   if a == Tag.zero() { return b }
   if b == Tag.zero() { return a }
@@ -85,7 +85,7 @@ pub fn Graph.times(edit self, a: Tag, b: Tag) -> Tag {
   require @has(a), @has(b)
   claim @has(result)
   claim @expression(result) == (old self).expression(a).times((old self).expression(b))
-  claim @extends(old self)
+  claim @extends(old self) and @stores_only(result, old self)
 
   if a == Tag.zero() or b == Tag.zero() { return Tag.zero() }
   if a == Tag.one() { return b }
@@ -97,7 +97,7 @@ pub fn Graph.times(edit self, a: Tag, b: Tag) -> Tag {
 pub fn Graph.sum(edit self, tags: [Tag]) -> Tag {
   require tags.all(tag => @has(tag))
   claim @has(result) and @expression(result) == (old self).sum_of(tags)
-  claim @extends(old self)
+  claim @extends(old self) and @part_count() <= (old self).part_count() + tags.size
 
   var total = Tag.zero()
   for tag in tags {
@@ -113,7 +113,7 @@ pub fn Graph.sum(edit self, tags: [Tag]) -> Tag {
 pub fn Graph.product(edit self, tags: [Tag]) -> Tag {
   require tags.all(tag => @has(tag))
   claim @has(result) and @expression(result) == (old self).product_of(tags)
-  claim @extends(old self)
+  claim @extends(old self) and @part_count() <= (old self).part_count() + tags.size
 
   var total = Tag.one()
   for tag in tags {
@@ -133,6 +133,7 @@ fn Graph.intern(edit self, take node: Node<Label>) -> Tag {
   proved require operands_are_before(node, @nodes.size)
   claim @has(result) and @nodes.key_at(result.index) == old node
   claim @extends(old self) by { appending_extends(old self, self) }
+  claim @stores_only(result, old self)
 
   if @nodes.position(node) is some(index) { return Tag { index } }
   height = if node is :sum(a, b) | :product(a, b) {

@@ -1,11 +1,25 @@
 // A graph drops the steps that add zero or multiply by zero or one. These laws say that no answer
-// is changed by that, so that a tag stands for all that the pipeline did.
+// is changed by that, so that a tag stands for all that the pipeline did, and that what's left is
+// stored once.
 
 part of provenance
 
 pub proof fn zero_and_one_are_in_every_graph<Label: Key + Copy + Owned>(graph: Graph<Label>) {
   claim graph.has(Tag.zero()) and graph.expression(Tag.zero()) is :zero
   claim graph.has(Tag.one()) and graph.expression(Tag.one()) is :one
+}
+
+// No two tags stand for the same expression.
+pub proof fn a_part_is_stored_once<Label: Key + Copy + Owned>(graph: Graph<Label>, a: Tag, b: Tag) {
+  require graph.has(a), graph.has(b)
+  decreases a.index
+  claim (graph.expression(a) == graph.expression(b)) == (a == b)
+
+  if graph.nodes.key_at(a.index) is :sum(a_left, a_right) | :product(a_left, a_right)
+      and graph.nodes.key_at(b.index) is :sum(b_left, b_right) | :product(b_left, b_right) {
+    a_part_is_stored_once(graph, a_left, b_left)
+    a_part_is_stored_once(graph, a_right, b_right)
+  }
 }
 
 pub proof fn plus_has_the_derivations_of_either<Label: Key + Copy + Owned>(

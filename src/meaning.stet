@@ -82,6 +82,11 @@ pub spec fn Graph.extends(self, earlier: Graph<Label>) -> Bool {
   }
 }
 
+// Whether this graph has one more part than an earlier one if the tag is new, and else no more.
+pub spec fn Graph.stores_only(self, tag: Tag, earlier: Graph<Label>) -> Bool {
+  @part_count() == earlier.part_count() + if earlier.has(tag) { 0 } else { 1 }
+}
+
 spec fn operands_are_before<Label: Key + Copy + Owned>(node: Node<Label>, index: Int) -> Bool {
   match node {
     :zero | :one | :source(_) => true
