@@ -7,6 +7,7 @@ pub module
 
 part src/meaning
 part src/laws
+part src/parts
 part src/evaluation
 part src/counting
 part src/survival
@@ -45,7 +46,7 @@ pub type Graph<Label: Key + Copy + Owned> {
 }
   claim @heights.size == @nodes.size
   claim @nodes.size >= 2 and @nodes.key_at(0) is :zero and @nodes.key_at(1) is :one
-  claim every index in 0..@nodes.size { operands_are_before(@nodes.key_at(index), index) }
+  claim every index in 0..@nodes.size { has_valid_operands(@nodes.key_at(index), index) }
 
 pub fn Graph.new() -> Graph<Label> {
   var nodes = Set<Node<Label>>()
@@ -130,7 +131,7 @@ pub fn Graph.has(self, tag: Tag) -> Bool { tag.index < @nodes.size }
 
 // Returns the node's tag, and stores the node if it's new.
 fn Graph.intern(edit self, take node: Node<Label>) -> Tag {
-  proved require operands_are_before(node, @nodes.size)
+  proved require has_valid_operands(node, @nodes.size)
   claim @has(result) and @nodes.key_at(result.index) == old node
   claim @extends(old self) by { appending_extends(old self, self) }
   claim @stores_only(result, old self)

@@ -31,7 +31,7 @@ pub fn Graph.cheapest(self, tag: Tag, cost_of: readonly fn(Label) -> Int) -> Che
 
   proof least_cost_is_least(@expression(tag), cost_of)
 
-  parts = operands_first(@count_uses([tag]).keys())
+  parts = @parts_of(tag)
   costs = @least_costs(parts, cost_of, label => :reachable(Integer.from_int(cost_of(label))))
   :reachable(total) = costs[tag] else return none
   cost = total.to_int() else fail CostOverflow {}
@@ -72,6 +72,7 @@ fn Graph.least_costs(
   _cost_of: readonly fn(Label) -> Int,
   exact_cost_of: readonly fn(Label) -> Cost,
 ) -> Map<Tag, Cost> {
+  proved require every part in parts { @has(part) }
   proved require every label: Label {
     if try_source(label, exact_cost_of) is some(cost) { cost.amount() == _cost_of(label) }
   }

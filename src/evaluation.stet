@@ -59,6 +59,7 @@ fn Graph.values<Label: Key + Copy + Owned, S: Semiring, E>(
   semiring: S,
   value_of: fn(Label) -> S.Value fails E,
 ) -> Map<Tag, S.Value> fails S.Failure | E {
+  proved require every tag in results { @has(tag) }
   claim if succeeds {
     every tag, value in result {
       identical(some(value), @expression(tag).computed(semiring, value_of))
@@ -94,13 +95,33 @@ fn Graph.values<Label: Key + Copy + Owned, S: Semiring, E>(
 // Finds every part of the results, and counts its uses as an operand or as a result. This is a loop
 // and not a recursion, since a sum of a million rows is a million levels deep.
 fn Graph.count_uses(self, results: [Tag]) -> Map<Tag, Int> {
+  proved require every tag in results { @has(tag) }
+  claim every part: Tag { result.has(part) == @is_needed(part, results) }
+
   var uses = Map<Tag, Int>()
-  for tag in results { uses.increment(tag) }
+  for done, tag in results {
+    invariant every part: Tag { uses.has(part) == results[..done].has(part) }
+
+    uses.increment(tag)
+  }
 
   // The map keeps its keys in the order they were added, so it's also the queue of parts to visit.
   var visited = 0
   while visited < uses.size {
+    invariant 0 <= visited <= uses.size
+    invariant every tag in results { uses.has(tag) }
+    invariant every part, _ in uses { @is_needed(part, results) }
+    invariant every at in 0..visited { @has_operands_in(uses.key_at(at), uses) }
     decreases @nodes.size - visited
+
+    prove every whole in results {
+      if @contains(whole, uses.key_at(visited))
+          and @nodes.key_at(uses.key_at(visited).index) is :sum(a, b) | :product(a, b) {
+        @contains(whole, a) and @contains(whole, b)
+      }
+    } by {
+      contains_operands(self, whole, uses.key_at(visited))
+    }
 
     if @nodes.key_at(uses.key_at(visited).index) is :sum(a, b) | :product(a, b) {
       uses.increment(a)
@@ -108,6 +129,14 @@ fn Graph.count_uses(self, results: [Tag]) -> Map<Tag, Int> {
     }
 
     visited += 1
+  }
+
+  prove every whole in results {
+    every part: Tag {
+      if @contains(whole, part) { uses.has(part) }
+    }
+  } by {
+    no_part_is_missed(self, uses, whole, part)
   }
 
   uses
@@ -141,8 +170,21 @@ fn place_use(edit uses: Map<Tag, Int>, edit ready: List<Tag>, part: Tag) {
 
 // Puts parts in the order they were made, so that each comes after its operands.
 fn operands_first(take parts: List<Tag>) -> List<Tag> {
+  proved require parts.all_distinct(part => part)
+  claim every part: Tag { result.has(part) == (old parts).has(part) }
+  claim are_in_order(result)
+
   parts.sort_by_int(part => part.index)
   parts
+}
+
+// Returns each part of the tag once, in the order they were made.
+fn Graph.parts_of(self, tag: Tag) -> List<Tag> {
+  proved require @has(tag)
+  claim every part: Tag { result.has(part) == @contains(tag, part) }
+  claim are_in_order(result)
+
+  operands_first(@count_uses([tag]).keys())
 }
 
 // Returns an operand's value. Its last use gets the value itself and not a copy, so that a long sum

@@ -87,10 +87,11 @@ pub spec fn Graph.stores_only(self, tag: Tag, earlier: Graph<Label>) -> Bool {
   @part_count() == earlier.part_count() + if earlier.has(tag) { 0 } else { 1 }
 }
 
-spec fn operands_are_before<Label: Key + Copy + Owned>(node: Node<Label>, index: Int) -> Bool {
+// A node's operands come before it, and neither is zero.
+spec fn has_valid_operands<Label: Key + Copy + Owned>(node: Node<Label>, index: Int) -> Bool {
   match node {
     :zero | :one | :source(_) => true
-    :sum(a, b) | :product(a, b) => a.index < index and b.index < index
+    :sum(a, b) | :product(a, b) => 0 < a.index < index and 0 < b.index < index
   }
 }
 

@@ -7,13 +7,77 @@ import ./label_sets
 // Returns the sources that some derivation uses, in the order they were first tagged.
 pub fn Graph.sources(self, tag: Tag) -> List<Label> {
   require @has(tag)
+  claim every label: Label {
+    result.has(label) == any derivation in @derivations(tag) { derivation.sources.has(label) }
+  } by {
+    used_sources_are_parts(self, tag, label)
+  }
 
+  claim every j in 0..result.size {
+    every i in 0..j { @place_of(result[i]) < @place_of(result[j]) }
+  }
+
+  parts = @parts_of(tag)
   var labels = List<Label>()
-  for part in operands_first(@count_uses([tag]).keys()) {
+  for done, part in parts {
+    invariant every label: Label {
+      labels.has(label)
+        == (@nodes.position(:source(label)) is some(index) and parts[..done].has(Tag { index }))
+    }
+
+    invariant every j in 0..labels.size {
+      every i in 0..j { @place_of(labels[i]) < @place_of(labels[j]) }
+    }
+
+    invariant every label in labels {
+      every later in parts[done..] { @place_of(label) < later.index }
+    }
+
     if @nodes.key_at(part.index) is :source(label) { labels.push(label) }
   }
 
   labels
+}
+
+// Where a source is in the graph, which is later for one that was first tagged later.
+pub spec fn Graph.place_of(self, label: Label) -> Int { @nodes.position(:source(label)) else -1 }
+
+spec fn some_derivation_uses<Label: Key + Copy + Owned>(
+  derivations: [Derivation<Label>],
+  label: Label,
+) -> Bool {
+  any derivation in derivations { derivation.sources.has(label) }
+}
+
+proof fn used_sources_are_parts<Label: Key + Copy + Owned>(
+  graph: Graph<Label>,
+  tag: Tag,
+  label: Label,
+) {
+  require graph.has(tag)
+  decreases tag.index
+  claim some_derivation_uses(graph.derivations(tag), label)
+    == (graph.nodes.position(:source(label)) is some(index) and graph.contains(tag, Tag { index }))
+
+  if graph.nodes.key_at(tag.index) is :sum(a, b) | :product(a, b) {
+    used_sources_are_parts(graph, a, label)
+    used_sources_are_parts(graph, b, label)
+    has_a_derivation(graph, a)
+    has_a_derivation(graph, b)
+    some_pairing_uses(graph.derivations(a), graph.derivations(b), label)
+  }
+}
+
+proof fn some_pairing_uses<Label: Key + Copy + Owned>(
+  firsts: [Derivation<Label>],
+  seconds: [Derivation<Label>],
+  label: Label,
+) {
+  require firsts.size > 0, seconds.size > 0
+  claim some_derivation_uses(pairings(firsts, seconds), label)
+    == (some_derivation_uses(firsts, label) or some_derivation_uses(seconds, label))
+
+  if firsts.size > 1 { some_pairing_uses(firsts[..firsts.size - 1], seconds, label) }
 }
 
 // Returns the sources that every derivation uses, so that withdrawing any one loses the result. It

@@ -9,6 +9,16 @@ test "a source is listed exactly when some derivation uses it" (steps: List<Step
   }
 }
 
+test "sources are listed in the order they were first tagged, and not that of their use" {
+  var graph = Graph<Text>.new()
+  west = graph.source("west")
+  east = graph.source("east")
+  orders = graph.source("orders")
+  routes = [graph.times(orders, east), graph.times(orders, west)]
+  either = graph.sum(routes)
+  expect graph.sources(either) == ["west", "east", "orders"]
+}
+
 test "a source is indispensable exactly when every derivation uses it" (steps: List<Step>) {
   pipeline = run(steps)
   for i, tag in pipeline.tags {
