@@ -12,6 +12,7 @@ part src/evaluation
 part src/counting
 part src/survival
 part src/cost
+part src/cheapest_uses
 part src/confidence
 part src/sources
 part src/groups

@@ -21,8 +21,9 @@ pub fn Graph.cheapest(self, tag: Tag, cost_of: readonly fn(Label) -> Int) -> Che
   require @has(tag)
   claim if succeeds { (result is none) == (@derivations(tag).size == 0) }
   claim if succeeds and result is some(cheapest) {
-    (any derivation in @derivations(tag) { derivation.cost(cost_of) == cheapest.cost })
-      and every derivation in @derivations(tag) { derivation.cost(cost_of) >= cheapest.cost }
+    (any derivation in @derivations(tag) {
+      derivation.cost(cost_of) == cheapest.cost and derivation.is_tallied_by(cheapest.uses)
+    }) and every derivation in @derivations(tag) { derivation.cost(cost_of) >= cheapest.cost }
   }
 
   claim fails
@@ -30,12 +31,13 @@ pub fn Graph.cheapest(self, tag: Tag, cost_of: readonly fn(Label) -> Int) -> Che
       and not Int.min_value() <= least <= Int.max_value())
 
   proof least_cost_is_least(@expression(tag), cost_of)
+  proof cheapest_derivation_is_real(@expression(tag), cost_of)
 
   parts = @parts_of(tag)
   costs = @least_costs(parts, cost_of, label => :reachable(Integer.from_int(cost_of(label))))
   :reachable(total) = costs[tag] else return none
   cost = total.to_int() else fail CostOverflow {}
-  Cheapest { cost, uses: @cheapest_uses(tag, parts, costs) }
+  Cheapest { cost, uses: @cheapest_uses(tag, parts, costs, cost_of) }
 }
 
 // Costs are exact, so that an alternative too dear for an Int doesn't spoil a cheap one.
@@ -82,34 +84,6 @@ fn Graph.least_costs(
   }
 
   @values(parts, Costing {}, exact_cost_of)
-}
-
-// Walks from the result to its sources, by the cheaper side of each sum. A part is reached after
-// all that use it, so it's visited once even if the derivation uses it many times.
-fn Graph.cheapest_uses(self, tag: Tag, parts: [Tag], costs: Map<Tag, Cost>) -> Map<Label, Nat> {
-  var pending = Map<Tag, Nat>(), sources = List<(Label, Nat)>()
-  pending[tag] = Nat.from_u64(1)
-  for part in reverse parts {
-    uses = pending.swap_remove(part) else continue
-    match @nodes.key_at(part.index) {
-      :zero | :one => {}
-      :source(label) => sources.push((label, uses))
-      :sum(a, b) =>
-        add_uses(edit pending, if costs[b].is_less_than(costs[a]) { b } else { a }, uses)
-      :product(a, b) => {
-        add_uses(edit pending, a, uses)
-        add_uses(edit pending, b, uses)
-      }
-    }
-  }
-
-  sources.reverse()
-  Map.of_pairs(sources)
-}
-
-fn add_uses(edit pending: Map<Tag, Nat>, part: Tag, uses: Nat) {
-  edit total = pending.get_or_insert(part, Nat.zero())
-  total = total.add(uses)
 }
 
 pub spec fn Derivation.cost(self, cost_of: fn(Label) -> Int) -> Int { @sources.sum(cost_of) }
