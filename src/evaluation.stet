@@ -66,30 +66,80 @@ fn Graph.values<Label: Key + Copy + Owned, S: Semiring, E>(
     }
   }
 
+  claim if succeeds {
+    every tag in results { result.has(tag) }
+  }
+
   var uses = @count_uses(results), values = Map<Tag, S.Value>()
-  for part in @evaluation_order(results, uses) {
+  order = @evaluation_order(results, uses)
+  prove every tag in results { order.has(tag) and results.count_of(tag) > 0 } by {
+    results_are_scheduled(self, order, results)
+  }
+
+  for done, part in order {
+    invariant every each: Tag {
+      uses_of(uses, each) == results.count_of(each) + @uses_by(order[done..], each)
+    }
+
+    invariant every each in order[..done] {
+      if uses_of(uses, each) > 0 { values.has(each) }
+    }
+
     invariant every tag, value in values {
       identical(some(value), @expression(tag).computed(semiring, value_of))
     }
 
-    part_value = match @nodes.key_at(part.index) {
-      :zero => semiring.zero()
-      :one => semiring.one()
-      :source(label) => value_of(label)
-      :sum(a, b) => {
-        left = use_value(edit values, edit uses, a)
-        semiring.plus(left, use_value(edit values, edit uses, b))
-      }
-      :product(a, b) => {
-        left = use_value(edit values, edit uses, a)
-        semiring.times(left, use_value(edit values, edit uses, b))
-      }
-    }
-
-    values[part] = part_value
+    proof taking_the_next(self, results, order, done)
+    values[part] = @evaluate_part(part, edit values, edit uses, semiring, value_of)
   }
 
   values
+}
+
+// Returns one part's value, and spends one use of each of its operands.
+fn Graph.evaluate_part<Label: Key + Copy + Owned, S: Semiring, E>(
+  self,
+  part: Tag,
+  edit values: Map<Tag, S.Value>,
+  edit uses: Map<Tag, Int>,
+  semiring: S,
+  value_of: fn(Label) -> S.Value fails E,
+) -> S.Value fails S.Failure | E {
+  proved require @has(part)
+  proved require if @nodes.key_at(part.index) is :sum(a, b) | :product(a, b) {
+    values.has(a)
+      and uses_of(uses, a) >= @operand_count(part, a)
+      and values.has(b)
+      and uses_of(uses, b) >= @operand_count(part, b)
+  }
+
+  proved require every tag, value in values {
+    identical(some(value), @expression(tag).computed(semiring, value_of))
+  }
+
+  claim if succeeds {
+    identical(some(result), @expression(part).computed(semiring, value_of))
+  }
+
+  claim every each: Tag {
+    uses_of(uses, each) == uses_of(old uses, each) - @operand_count(part, each)
+  }
+
+  claim keeps_values_in_use(old values, values, uses)
+
+  match @nodes.key_at(part.index) {
+    :zero => semiring.zero()
+    :one => semiring.one()
+    :source(label) => value_of(label)
+    :sum(a, b) => {
+      left = use_value(edit values, edit uses, a)
+      semiring.plus(left, use_value(edit values, edit uses, b))
+    }
+    :product(a, b) => {
+      left = use_value(edit values, edit uses, a)
+      semiring.times(left, use_value(edit values, edit uses, b))
+    }
+  }
 }
 
 // Finds every part of the results, and counts its uses as an operand or as a result. This is a loop
@@ -97,10 +147,15 @@ fn Graph.values<Label: Key + Copy + Owned, S: Semiring, E>(
 fn Graph.count_uses(self, results: [Tag]) -> Map<Tag, Int> {
   proved require every tag in results { @has(tag) }
   claim every part: Tag { result.has(part) == @is_needed(part, results) }
+  claim @are_use_counts(result, results, keys_of(result))
+  claim never panics
+  claim terminates
 
   var uses = Map<Tag, Int>()
   for done, tag in results {
     invariant every part: Tag { uses.has(part) == results[..done].has(part) }
+    invariant every part: Tag { uses_of(uses, part) == results[..done].count_of(part) }
+    invariant every _, count in uses { 0 < count <= done }
 
     uses.increment(tag)
   }
@@ -112,8 +167,12 @@ fn Graph.count_uses(self, results: [Tag]) -> Map<Tag, Int> {
     invariant every tag in results { uses.has(tag) }
     invariant every part, _ in uses { @is_needed(part, results) }
     invariant every at in 0..visited { @has_operands_in(uses.key_at(at), uses) }
+    invariant every _, count in uses { 0 < count <= results.size + 2 * visited }
+    invariant @are_use_counts(uses, results, keys_of(uses)[..visited])
     decreases @nodes.size - visited
 
+    spec before = keys_of(uses)
+    proof pigeonhole_in_range(before, part => part.index, 0, @nodes.size)
     prove every whole in results {
       if @contains(whole, uses.key_at(visited))
           and @nodes.key_at(uses.key_at(visited).index) is :sum(a, b) | :product(a, b) {
@@ -128,6 +187,7 @@ fn Graph.count_uses(self, results: [Tag]) -> Map<Tag, Int> {
       uses.increment(b)
     }
 
+    prove keys_of(uses)[..visited + 1] == before[..visited] + [before[visited]]
     visited += 1
   }
 
@@ -145,10 +205,58 @@ fn Graph.count_uses(self, results: [Tag]) -> Map<Tag, Int> {
 // Puts each part after its operands, and as near to its first use as it can, so that few values are
 // held at once. In the order they were made, a sum would hold the values of all its rows.
 fn Graph.evaluation_order(self, results: [Tag], take uses: Map<Tag, Int>) -> List<Tag> {
+  proved require every part: Tag { uses.has(part) == @is_needed(part, results) }
+  proved require @are_use_counts(uses, results, keys_of(uses))
+  claim @is_schedule(result, results)
+  claim @are_use_counts(old uses, results, result)
+  claim never panics
+  claim terminates
+
   // The order is built from its end, and a part is ready once all its uses have been placed.
   var order = List<Tag>(), ready = List<Tag>()
-  for tag in results { place_use(edit uses, edit ready, tag) }
+  spec counts = uses
+  spec var unplaced = keys_of(uses)
+  for done, tag in results {
+    invariant every each: Tag { uses.has(each) == counts.has(each) }
+    invariant every each: Tag {
+      uses_of(uses, each) == uses_of(counts, each) - results[..done].count_of(each)
+    }
+
+    invariant are_ready([], ready, uses)
+
+    prove results[..done].count_of(tag) < results.count_of(tag)
+    place_use(edit uses, edit ready, tag)
+  }
+
+  proof keys_are_distinct(counts)
   while ready.pop() is some(part) {
+    invariant every each: Tag { uses.has(each) == counts.has(each) }
+    invariant every each: Tag {
+      unplaced.count_of(each) + order.count_of(each) == Int(counts.has(each))
+    }
+
+    invariant every each: Tag { uses_of(uses, each) == @uses_by(unplaced, each) }
+    invariant every each: Tag {
+      uses_of(counts, each) == results.count_of(each) + @uses_by(order, each) + uses_of(uses, each)
+    }
+
+    invariant are_ready(order, ready, uses)
+    invariant every j in 0..order.size {
+      every i in 0..j { @operand_count(order[j], order[i]) == 0 }
+    }
+
+    decreases unplaced.size
+
+    prove unplaced.count_of(part) == 1
+    spec before = unplaced
+    spec unplaced = without_part(unplaced, part)
+    proof placing(self, before, part)
+    prove before.has(part)
+    prove every each in order { @operand_count(part, each) == 0 } by {
+      prove order.count_of(each) > 0
+      prove @uses_by(before, each) == 0
+    }
+
     order.push(part)
     if @nodes.key_at(part.index) is :sum(a, b) | :product(a, b) {
       // The taller operand is evaluated first, so that the other isn't held all that time.
@@ -158,7 +266,11 @@ fn Graph.evaluation_order(self, results: [Tag], take uses: Map<Tag, Int>) -> Lis
     }
   }
 
+  prove every each in unplaced { false } by { none_is_left(self, unplaced, each) }
+  prove unplaced.size == 0
+  spec backward = order
   order.reverse()
+  proof reversing(self, backward)
   order
 }
 
@@ -194,6 +306,15 @@ fn use_value<Value: Owned + Copy>(
   edit uses: Map<Tag, Int>,
   operand: Tag,
 ) -> Value {
+  proved require uses_of(uses, operand) > 0 and values.has(operand)
+  claim identical(some(result), (old values).get(operand))
+  claim every each: Tag {
+    uses_of(uses, each) == uses_of(old uses, each) - Int(each == operand)
+  }
+
+  claim keeps_values_in_use(old values, values, uses)
+  claim never panics
+
   uses[operand] -= 1
   if uses[operand] > 0 { return values[operand] }
   values.swap_remove(operand) else panic("an operand is kept until its last use")

@@ -25,6 +25,69 @@ spec fn Graph.has_operands_in(self, part: Tag, uses: Map<Tag, Int>) -> Bool {
   }
 }
 
+// How many of the user's operands are this part.
+spec fn Graph.operand_count(self, user: Tag, part: Tag) -> Int {
+  claim result >= 0
+  claim if result > 0 { part.index < user.index and @has(user) }
+
+  if @has(user) and @nodes.key_at(user.index) is :sum(a, b) | :product(a, b) {
+    Int(a == part) + Int(b == part)
+  } else {
+    0
+  }
+}
+
+spec fn Graph.uses_by(self, users: [Tag], part: Tag) -> Int {
+  claim result >= 0
+  claim (result > 0) == any user in users { @operand_count(user, part) > 0 }
+
+  users.sum(user => @operand_count(user, part))
+}
+
+spec fn uses_of(uses: Map<Tag, Int>, part: Tag) -> Int { uses.get(part) else 0 }
+
+spec fn keys_of(uses: Map<Tag, Int>) -> [Tag] { uses.entry_list().map(entry => entry.key) }
+
+// Whether the map counts each part's uses, as one of the results or as an operand of the users.
+spec fn Graph.are_use_counts(self, uses: Map<Tag, Int>, results: [Tag], users: [Tag]) -> Bool {
+  (every _, count in uses { count > 0 }) and every part: Tag {
+    uses_of(uses, part) == results.count_of(part) + @uses_by(users, part)
+  }
+}
+
+// Whether each part with no use left is in just one of the lists, once, and no other part is.
+spec fn are_ready(order: [Tag], ready: [Tag], uses: Map<Tag, Int>) -> Bool {
+  every part: Tag {
+    order.count_of(part) + ready.count_of(part) == Int(uses.get(part) == 0)
+  }
+}
+
+// Whether the list has each part of the results once, after its operands, and nothing else.
+spec fn Graph.is_schedule(self, order: [Tag], results: [Tag]) -> Bool {
+  opaque
+
+  (every part: Tag { order.count_of(part) == Int(@is_needed(part, results)) })
+    and every j in 0..order.size {
+      every i in 0..j { @operand_count(order[i], order[j]) == 0 }
+    }
+}
+
+// Whether the values are as they were, apart from dropping some that have no use left.
+spec fn keeps_values_in_use<Value: Owned + Copy>(
+  before: Map<Tag, Value>,
+  after: Map<Tag, Value>,
+  uses: Map<Tag, Int>,
+) -> Bool {
+  every part: Tag {
+    identical(after.get(part), before.get(part))
+      or (not after.has(part) and uses_of(uses, part) <= 0)
+  }
+}
+
+spec fn without_part(parts: [Tag], part: Tag) -> [Tag] {
+  if parts.find(part) is some(at) { parts.without(at) } else { parts }
+}
+
 spec fn are_in_order(parts: [Tag]) -> Bool {
   every j in 0..parts.size {
     every i in 0..j { parts[i].index < parts[j].index }
@@ -68,5 +131,87 @@ proof fn has_a_derivation<Label: Key + Copy + Owned>(graph: Graph<Label>, tag: T
   if graph.nodes.key_at(tag.index) is :sum(a, b) | :product(a, b) {
     has_a_derivation(graph, a)
     has_a_derivation(graph, b)
+  }
+}
+
+proof fn keys_are_distinct(uses: Map<Tag, Int>) {
+  claim every part: Tag { keys_of(uses).count_of(part) == Int(uses.has(part)) } by {
+    distinct_once(keys_of(uses), part)
+  }
+}
+
+proof fn distinct_once(parts: [Tag], part: Tag) {
+  require parts.all_distinct(each => each)
+  claim parts.count_of(part) == Int(parts.has(part))
+
+  if parts.size > 0 { distinct_once(parts[..parts.size - 1], part) }
+}
+
+proof fn placing<Label: Key + Copy + Owned>(graph: Graph<Label>, unplaced: [Tag], part: Tag) {
+  require unplaced.count_of(part) > 0
+  claim without_part(unplaced, part).size == unplaced.size - 1
+  claim every each: Tag {
+    without_part(unplaced, part).count_of(each) == unplaced.count_of(each) - Int(each == part)
+  }
+
+  claim every each: Tag {
+    graph.uses_by(without_part(unplaced, part), each)
+      == graph.uses_by(unplaced, each) - graph.operand_count(part, each)
+  }
+}
+
+// A part's users come after it, so the last of some parts has no user among them.
+proof fn none_is_left<Label: Key + Copy + Owned>(graph: Graph<Label>, parts: [Tag], part: Tag) {
+  require every each in parts { graph.uses_by(parts, each) > 0 }
+  decreases max(graph.nodes.size - part.index, 0)
+  claim not parts.has(part)
+
+  if parts.first_where(user => graph.operand_count(user, part) > 0) is some(user) {
+    none_is_left(graph, parts, user)
+  }
+}
+
+proof fn reversing<Label: Key + Copy + Owned>(graph: Graph<Label>, parts: [Tag]) {
+  claim every part: Tag { parts.reversed().count_of(part) == parts.count_of(part) }
+  claim every part: Tag {
+    graph.uses_by(parts.reversed(), part) == graph.uses_by(parts, part)
+  }
+}
+
+proof fn taking_the_next<Label: Key + Copy + Owned>(
+  graph: Graph<Label>,
+  results: [Tag],
+  order: [Tag],
+  done: Int,
+) {
+  require 0 <= done < order.size, graph.is_schedule(order, results)
+  claim graph.is_needed(order[done], results) and graph.has(order[done])
+  claim if graph.nodes.key_at(order[done].index) is :sum(a, b) | :product(a, b) {
+    order[..done].has(a) and order[..done].has(b)
+  }
+
+  claim every part: Tag {
+    graph.uses_by(order[done..], part)
+      == graph.operand_count(order[done], part) + graph.uses_by(order[done + 1..], part)
+  }
+
+  prove order.count_of(order[done]) > 0
+
+  if results.first_where(whole => graph.contains(whole, order[done])) is some(whole)
+      and graph.nodes.key_at(order[done].index) is :sum(a, b) | :product(a, b) {
+    contains_operands(graph, whole, order[done])
+    prove order.count_of(a) == 1 and order.count_of(b) == 1
+    prove graph.operand_count(order[done], a) > 0 and graph.operand_count(order[done], b) > 0
+  }
+}
+
+proof fn results_are_scheduled<Label: Key + Copy + Owned>(
+  graph: Graph<Label>,
+  order: [Tag],
+  results: [Tag],
+) {
+  require graph.is_schedule(order, results), every tag in results { graph.has(tag) }
+  claim every tag in results { order.has(tag) and results.count_of(tag) > 0 } by {
+    prove order.count_of(tag) == 1
   }
 }

@@ -16,6 +16,8 @@ pub Survival is Semiring {
 pub fn Graph.survives(self, tag: Tag, withdrawn: Set<Label>) -> Bool {
   require @has(tag)
   claim result == any derivation in @derivations(tag) { derivation.avoids(withdrawn) }
+  claim never panics
+  claim terminates
 
   @survivors([tag], withdrawn)[0]
 }
@@ -29,6 +31,9 @@ pub fn Graph.survivors(self, tags: [Tag], withdrawn: Set<Label>) -> List<Bool> {
   } by {
     holds_by_a_derivation(@expression(tag), :all_but(withdrawn))
   }
+
+  claim never panics
+  claim terminates
 
   @survivors_by(tags, withdrawn, label => not withdrawn.has(label))
 }
