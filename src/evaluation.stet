@@ -28,6 +28,8 @@ pub fn Graph.evaluate<Label: Key + Copy + Owned, S: Semiring, E>(
     identical(some(result), @expression(tag).computed(semiring, value_of))
   }
 
+  claim if fails { @expression(tag).has_failing_step(semiring, value_of) }
+
   var values = @values([tag], semiring, value_of)
   values.swap_remove(tag) else panic("a result's value is kept")
 }
@@ -46,6 +48,10 @@ pub fn Graph.evaluate_all<Label: Key + Copy + Owned, S: Semiring, E>(
     every i, tag in tags {
       identical(some(result[i]), @expression(tag).computed(semiring, value_of))
     }
+  }
+
+  claim if fails {
+    any tag in tags { @expression(tag).has_failing_step(semiring, value_of) }
   }
 
   values = @values(tags, semiring, value_of)
@@ -70,6 +76,10 @@ fn Graph.values<Label: Key + Copy + Owned, S: Semiring, E>(
     every tag in results { result.has(tag) }
   }
 
+  claim if fails {
+    any tag in results { @expression(tag).has_failing_step(semiring, value_of) }
+  }
+
   var uses = @count_uses(results), values = Map<Tag, S.Value>()
   order = @evaluation_order(results, uses)
   prove every tag in results { order.has(tag) and results.count_of(tag) > 0 } by {
@@ -90,6 +100,7 @@ fn Graph.values<Label: Key + Copy + Owned, S: Semiring, E>(
     }
 
     proof taking_the_next(self, results, order, done)
+    proof a_failure_reaches_a_result(self, results, part, semiring, value_of)
     values[part] = @evaluate_part(part, edit values, edit uses, semiring, value_of)
   }
 
@@ -120,6 +131,8 @@ fn Graph.evaluate_part<Label: Key + Copy + Owned, S: Semiring, E>(
   claim if succeeds {
     identical(some(result), @expression(part).computed(semiring, value_of))
   }
+
+  claim if fails { @expression(part).has_failing_step(semiring, value_of) }
 
   claim every each: Tag {
     uses_of(uses, each) == uses_of(old uses, each) - @operand_count(part, each)

@@ -88,3 +88,14 @@ spec fn obeys_identities<S: Semiring>(semiring: S, value: S.Value) -> Bool {
     and identical(try_times(semiring, zero, value), some(zero))
     and identical(try_times(semiring, value, zero), some(zero))
 }
+
+// An expression with a failing step has no value, so `evaluate` never fails where it could answer.
+pub proof fn a_failing_step_leaves_no_value<Label: Key + Copy + Owned, S: Semiring, E>(
+  expression: Expression<Label>,
+  semiring: S,
+  value_of: fn(Label) -> S.Value fails E,
+) {
+  claim if expression.has_failing_step(semiring, value_of) {
+    expression.computed(semiring, value_of) is none
+  }
+}

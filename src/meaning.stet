@@ -140,6 +140,28 @@ pub spec fn Expression.computed<Label: Key + Copy + Owned, S: Semiring, E>(
   }
 }
 
+// Whether computing from the start comes to a step that fails: `value_of` a source, or a sum or a
+// product of two values that were computed.
+pub spec fn Expression.has_failing_step<Label: Key + Copy + Owned, S: Semiring, E>(
+  self,
+  semiring: S,
+  value_of: fn(Label) -> S.Value fails E,
+) -> Bool {
+  match self {
+    :zero | :one => false
+    :source(label) => source_fails(label, value_of) == true
+    :sum(a, b) | :product(a, b) => a.has_failing_step(semiring, value_of)
+      or b.has_failing_step(semiring, value_of)
+      or (a.computed(semiring, value_of) is some(left)
+        and b.computed(semiring, value_of) is some(right)
+        and (if self is :sum(_, _) {
+          plus_fails(semiring, left, right)
+        } else {
+          times_fails(semiring, left, right)
+        }) == true)
+  }
+}
+
 // A recursive spec can only call code that may not return by way of an optional, which is then
 // none.
 
@@ -157,4 +179,19 @@ fn try_plus<S: Semiring>(semiring: S, a: S.Value, b: S.Value) -> S.Value? {
 
 fn try_times<S: Semiring>(semiring: S, a: S.Value, b: S.Value) -> S.Value? {
   some(semiring.times(a, b)) catch _ { none }
+}
+
+fn source_fails<Label, Value, E>(label: Label, value_of: fn(Label) -> Value fails E) -> Bool? {
+  _ = value_of(label) catch _ { return true }
+  false
+}
+
+fn plus_fails<S: Semiring>(semiring: S, a: S.Value, b: S.Value) -> Bool? {
+  _ = semiring.plus(a, b) catch _ { return true }
+  false
+}
+
+fn times_fails<S: Semiring>(semiring: S, a: S.Value, b: S.Value) -> Bool? {
+  _ = semiring.times(a, b) catch _ { return true }
+  false
 }

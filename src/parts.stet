@@ -215,3 +215,44 @@ proof fn results_are_scheduled<Label: Key + Copy + Owned>(
     prove order.count_of(tag) == 1
   }
 }
+
+proof fn a_failure_reaches_a_result<Label: Key + Copy + Owned, S: Semiring, E>(
+  graph: Graph<Label>,
+  results: [Tag],
+  part: Tag,
+  semiring: S,
+  value_of: fn(Label) -> S.Value fails E,
+) {
+  require graph.is_needed(part, results)
+  claim if graph.expression(part).has_failing_step(semiring, value_of) {
+    any tag in results { graph.expression(tag).has_failing_step(semiring, value_of) }
+  }
+
+  if results.first_where(whole => graph.contains(whole, part)) is some(whole) {
+    a_failure_reaches_the_whole(graph, whole, part, semiring, value_of)
+  }
+}
+
+proof fn a_failure_reaches_the_whole<Label: Key + Copy + Owned, S: Semiring, E>(
+  graph: Graph<Label>,
+  whole: Tag,
+  part: Tag,
+  semiring: S,
+  value_of: fn(Label) -> S.Value fails E,
+) {
+  require graph.contains(whole, part)
+  decreases whole.index
+  claim if graph.expression(part).has_failing_step(semiring, value_of) {
+    graph.expression(whole).has_failing_step(semiring, value_of)
+  }
+
+  if whole != part and graph.nodes.key_at(whole.index) is :sum(a, b) | :product(a, b) {
+    a_failure_reaches_the_whole(
+      graph,
+      if graph.contains(a, part) { a } else { b },
+      part,
+      semiring,
+      value_of,
+    )
+  }
+}
