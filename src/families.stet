@@ -21,6 +21,7 @@ fn check_limit(count: i128, max_groups: Size?) fails TooManyGroups {
 
 pub fn Family.of(take groups: List<Set<Label>>) -> Family<Label> {
   claim every set: Set<Label> { result.is_met_by(set) == covers(old groups, set) }
+  claim result.size() <= (old groups).size
 
   reduced = minimal(groups)
   Family { size_when_reduced: reduced.size, groups: reduced }
@@ -40,6 +41,11 @@ pub fn Family.into_minimal(take self, max_groups: Size?) -> List<Set<Label>> fai
   }
 
   claim if succeeds { none_contains_another(result) and are_smallest_first(result) }
+  claim if succeeds {
+    result.size <= (old self).size()
+  } else {
+    is_over((old self).size(), max_groups)
+  }
 
   groups = minimal(take @groups)
   check_limit(groups.size, max_groups)
@@ -53,6 +59,9 @@ pub fn Family.plus(take self, take other: Family<Label>, max_groups: Size?) -> F
       result.is_met_by(set) == ((old self).is_met_by(set) or (old other).is_met_by(set))
     }
   }
+
+  spec most = (old self).size() + (old other).size()
+  claim if succeeds { result.size() <= most } else { is_over(most, max_groups) }
 
   var larger = self, smaller = other
   if larger.groups.size < smaller.groups.size { swap(edit larger, edit smaller) }
@@ -72,6 +81,9 @@ pub fn Family.times(take self, take other: Family<Label>, max_groups: Size?) -> 
     }
   }
 
+  spec most = max((old self).size(), 1) * max((old other).size(), 1)
+  claim if succeeds { result.size() <= most } else { is_over(most, max_groups) }
+
   if other.groups.size == 1 { return @with_group(other.groups.remove(0)) }
   if @groups.size == 1 { return other.with_group(@groups.remove(0)) }
 
@@ -81,6 +93,14 @@ pub fn Family.times(take self, take other: Family<Label>, max_groups: Size?) -> 
   rights = other.into_minimal(max_groups)
   left = split_by_cover(lefts, rights)
   right = split_by_cover(rights, lefts)
+  proof no_more_than_all_pairs(
+    left.covered.size,
+    left.others.size,
+    right.covered.size,
+    right.others.size,
+    (old self).size(),
+    (old other).size(),
+  )
   check_limit(i128(left.others.size) * right.others.size, max_groups)
   pairs = unions_of_pairs(left.others, right.others)
   Family.within_limit(left.covered + right.covered + pairs, max_groups)
@@ -91,6 +111,8 @@ fn Family.with_group(take self, take labels: Set<Label>) -> Family<Label> {
   claim every set: Set<Label> {
     result.is_met_by(set) == ((old self).is_met_by(set) and set.has_all(old labels))
   }
+
+  claim result.size() == (old self).size()
 
   if @groups.size == 1 {
     only = @groups.remove(0)
@@ -110,6 +132,8 @@ fn unions_of_pairs<Label: Key + Copy + Owned>(
     covers(result, set) == (covers(lefts, set) and covers(rights, set))
   }
 
+  claim result.size == lefts.size * rights.size
+
   var unions = List<Set<Label>>()
   for left in lefts {
     for right in rights { unions.push(left.union(right)) }
@@ -120,3 +144,31 @@ fn unions_of_pairs<Label: Key + Copy + Owned>(
 
 // Whether the set has all of some group.
 pub spec fn Family.is_met_by(self, set: Set<Label>) -> Bool { covers(@groups, set) }
+
+// How many groups it holds, including those that contain another.
+pub spec fn Family.size(self) -> Int { @groups.size }
+
+pub spec fn is_over(count: Int, max_groups: Size?) -> Bool {
+  max_groups is some(limit) and count > limit
+}
+
+// Keeping the covered groups and pairing the others makes no more than pairing them all would.
+proof fn no_more_than_all_pairs(
+  left_covered: Int,
+  left_others: Int,
+  right_covered: Int,
+  right_others: Int,
+  left_size: Int,
+  right_size: Int,
+) {
+  require left_covered >= 0,
+    left_others >= 0,
+    left_covered + left_others <= left_size,
+    left_size != 1
+  require right_covered >= 0,
+    right_others >= 0,
+    right_covered + right_others <= right_size,
+    right_size != 1
+  claim left_covered + right_covered + left_others * right_others
+    <= max(left_size, 1) * max(right_size, 1)
+}

@@ -2,7 +2,7 @@
 
 part of provenance
 
-import ./families { Family }
+import ./families { Family, is_over }
 import ./label_sets
 import ./minimal_sets { are_smallest_first, none_contains_another }
 
@@ -29,6 +29,9 @@ pub fn Graph.sufficient_groups(self, tag: Tag, max_groups: Size? = none) -> List
 
   claim if succeeds { none_contains_another(result) and are_smallest_first(result) }
   claim if succeeds and max_groups is some(limit) { result.size <= limit }
+
+  // It never fails without a limit, or for a result that has no more derivations than that.
+  claim if fails { max_groups is some(limit) and @derivations(tag).size > limit }
 
   prove every available: Set<Label> {
     @expression(tag).holds(:only(available))
@@ -64,11 +67,19 @@ fn Graph.family_by(
   family_of: fn(Label) -> Family<Label>,
 ) -> Family<Label> fails TooManyGroups {
   proved require every label: Label {
-    if try_source(label, family_of) is some(family) { is_family_of(:source(label), family) }
+    if try_source(label, family_of) is some(family) {
+      is_family_of(:source(label), family) and family.size() <= 1
+    }
   }
 
   claim if succeeds { is_family_of(@expression(tag), result) }
+  claim if succeeds {
+    result.size() <= @derivations(tag).size
+  } else {
+    is_over(@derivations(tag).size, grouping.max_groups)
+  }
 
+  proof groups_are_no_more_than_derivations(self, tag, grouping, family_of)
   proof grouping_is_right(@expression(tag), grouping, family_of)
   @evaluate(tag, grouping, family_of)
 }
@@ -102,5 +113,39 @@ proof fn grouping_is_right<Label: Key + Copy + Owned>(
   if expression is :sum(a, b) | :product(a, b) {
     grouping_is_right(a, grouping, family_of)
     grouping_is_right(b, grouping, family_of)
+  }
+}
+
+proof fn groups_are_no_more_than_derivations<Label: Key + Copy + Owned>(
+  graph: Graph<Label>,
+  tag: Tag,
+  grouping: Grouping<Label>,
+  family_of: fn(Label) -> Family<Label>,
+) {
+  require every label: Label {
+    if try_source(label, family_of) is some(family) { family.size() <= 1 }
+  }
+
+  decreases tag.index
+  claim if graph.expression(tag).computed(grouping, family_of) is some(family) {
+    family.size() <= graph.derivations(tag).size
+  }
+
+  claim if graph.expression(tag).has_failing_step(grouping, family_of) {
+    is_over(graph.derivations(tag).size, grouping.max_groups)
+  }
+
+  if graph.has(tag) and graph.nodes.key_at(tag.index) is :sum(a, b) | :product(a, b) {
+    groups_are_no_more_than_derivations(graph, a, grouping, family_of)
+    groups_are_no_more_than_derivations(graph, b, grouping, family_of)
+    has_a_derivation(graph, a)
+    has_a_derivation(graph, b)
+    spec firsts = graph.derivations(a).size
+    spec seconds = graph.derivations(b).size
+    prove firsts <= firsts * seconds and seconds <= firsts * seconds
+    if graph.expression(a).computed(grouping, family_of) is some(left)
+        and graph.expression(b).computed(grouping, family_of) is some(right) {
+      prove max(left.size(), 1) * max(right.size(), 1) <= firsts * seconds
+    }
   }
 }

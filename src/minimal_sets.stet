@@ -6,6 +6,7 @@ import ./subset_index { SubsetIndex }
 pub fn minimal<Label: Key + Copy + Owned>(take sets: List<Set<Label>>) -> List<Set<Label>> {
   claim every other: Set<Label> { covers(result, other) == covers(old sets, other) }
   claim none_contains_another(result) and are_smallest_first(result)
+  claim result.size <= (old sets).size
 
   if sets.size <= 1 { return sets }
 
@@ -17,6 +18,7 @@ pub fn minimal<Label: Key + Copy + Owned>(take sets: List<Set<Label>>) -> List<S
   for done, set in take sets {
     invariant every other: Set<Label> { index.covers(other) == covers(kept, other) }
     invariant every other: Set<Label> { covers(kept, other) == covers(sorted[..done], other) }
+    invariant kept.size <= done
     invariant none_contains_another(kept) and are_smallest_first(kept)
     invariant every smaller in kept {
       every later in sorted[done..] { smaller.size <= later.size }
@@ -45,6 +47,8 @@ pub fn split_by_cover<Label: Key + Copy + Owned>(
   claim every other: Set<Label> {
     if covers(result.covered, other) { covers(subsets, other) }
   }
+
+  claim result.covered.size + result.others.size == sets.size
 
   var index = SubsetIndex<Label>.new()
   for done, subset in subsets {
