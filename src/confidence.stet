@@ -11,7 +11,12 @@ pub MostConfident is Semiring {
   fn zero(self) -> Confidence { 0.0 }
   fn one(self) -> Confidence { 1.0 }
   fn plus(self, take a: Confidence, take b: Confidence) -> Confidence { max(a, b) }
-  fn times(self, take a: Confidence, take b: Confidence) -> Confidence { a * b }
+  fn times(self, take a: Confidence, take b: Confidence) -> Confidence {
+    claim never panics
+
+    prove 0.0 <= a * b <= 1.0
+    a * b
+  }
 }
 
 // Returns the confidence of the most confident derivation, or 0 if there's none. That's not the
@@ -20,6 +25,8 @@ pub fn Graph.confidence(self, tag: Tag, confidence_of: fn(Label) -> Confidence) 
   require @has(tag)
   claim identical(some(result), @expression(tag).computed(MostConfident {}, confidence_of))
   claim is_highest(result, @expression(tag).grouped_derivations(), confidence_of)
+  claim never panics
+  claim terminates
 
   proof most_confident_is_highest(@expression(tag), confidence_of)
   @evaluate(tag, MostConfident {}, confidence_of)

@@ -30,6 +30,9 @@ pub fn Graph.cheapest(self, tag: Tag, cost_of: readonly fn(Label) -> Int) -> Che
     == (@expression(tag).least_cost(cost_of) is some(least)
       and not Int.min_value() <= least <= Int.max_value())
 
+  claim never panics
+  claim terminates
+
   proof least_cost_is_least(@expression(tag), cost_of)
   proof cheapest_derivation_is_real(@expression(tag), cost_of)
 

@@ -19,6 +19,8 @@ pub Counting is Semiring {
 pub fn Graph.count(self, tag: Tag) -> Nat {
   require @has(tag)
   claim result.value() == @derivations(tag).size
+  claim never panics except ["deep recursion"]
+  claim terminates
 
   @count_by(tag, _ => Nat.from_u64(1))
 }

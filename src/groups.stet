@@ -33,6 +33,8 @@ pub fn Graph.sufficient_groups(self, tag: Tag, max_groups: Size? = none) -> List
   // It never fails without a limit, or for a result that has no more derivations than that.
   claim if fails { max_groups is some(limit) and @derivations(tag).size > limit }
 
+  claim never panics
+
   prove every available: Set<Label> {
     @expression(tag).holds(:only(available))
       == any derivation in @derivations(tag) { derivation.uses_only(available) }

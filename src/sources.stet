@@ -17,6 +17,9 @@ pub fn Graph.sources(self, tag: Tag) -> List<Label> {
     every i in 0..j { @place_of(result[i]) < @place_of(result[j]) }
   }
 
+  claim never panics
+  claim terminates
+
   parts = @parts_of(tag)
   var labels = List<Label>()
   for done, part in parts {
@@ -92,6 +95,9 @@ pub fn Graph.indispensable(self, tag: Tag) -> Set<Label>? {
   } by {
     holds_by_a_derivation(@expression(tag), :all_but_one(label))
   }
+
+  claim never panics
+  claim terminates
 
   @indispensable_by(tag, label => some(label_sets.set_of(label)))
 }
