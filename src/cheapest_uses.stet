@@ -85,8 +85,6 @@ fn tally<Label: Key + Copy + Owned>(take sources: List<(Label, Nat)>) -> Map<Lab
     } else {
       found_count(old sources, label) == 0
     }
-  } by {
-    found_once(old sources, label)
   }
 
   sources.reverse()
@@ -190,17 +188,6 @@ proof fn every_pair_is_joined<Label: Key + Copy + Owned>(
   }
 }
 
-proof fn found_once<Label: Key + Copy + Owned>(sources: [(Label, Nat)], label: Label) {
-  require sources.all_distinct(source => source.0)
-  claim every source in sources {
-    if source.0 == label { found_count(sources, label) == source.1.value() }
-  }
-
-  claim if every source in sources { source.0 != label } { found_count(sources, label) == 0 }
-
-  if sources.size > 0 { found_once(sources[..sources.size - 1], label) }
-}
-
 spec fn were_added(before: Map<Tag, Nat>, after: Map<Tag, Nat>, part: Tag, uses: Nat) -> Bool {
   total = after.get(part) else return false
   total.value()
@@ -225,16 +212,6 @@ proof fn adding_uses<Label: Key + Copy + Owned>(
     spec count = graph.cheapest_count(part, label, cost_of)
     if before.get(part) is some(earlier) and after.get(part) is some(total) {
       prove total.value() * count == earlier.value() * count + uses.value() * count
-      prove graph.pending_count(after, label, cost_of)
-        == graph.pending_count(before, label, cost_of)
-          + total.value() * count
-          - earlier.value() * count
-    }
-
-    if before.get(part) is none and after.get(part) is some(total) {
-      prove total.value() * count == uses.value() * count
-      prove graph.pending_count(after, label, cost_of)
-        == graph.pending_count(before, label, cost_of) + total.value() * count
     }
   }
 }
@@ -252,8 +229,5 @@ proof fn a_product_uses_both<Label: Key + Copy + Owned>(
     uses.value() * graph.cheapest_count(product, label, cost_of)
       == uses.value() * graph.cheapest_count(a, label, cost_of)
         + uses.value() * graph.cheapest_count(b, label, cost_of)
-  } by {
-    prove graph.cheapest_count(product, label, cost_of)
-      == graph.cheapest_count(a, label, cost_of) + graph.cheapest_count(b, label, cost_of)
   }
 }

@@ -14,7 +14,6 @@ pub MostConfident is Semiring {
   fn times(self, take a: Confidence, take b: Confidence) -> Confidence {
     claim never panics
 
-    prove 0.0 <= a * b <= 1.0
     a * b
   }
 }

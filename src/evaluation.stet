@@ -91,6 +91,7 @@ fn Graph.values<Label: Key + Copy + Owned, S: Semiring, E>(
       uses_of(uses, each) == results.count_of(each) + @uses_by(order[done..], each)
     }
 
+    // A value is kept for as long as it has a use left.
     invariant every each in order[..done] {
       if uses_of(uses, each) > 0 { values.has(each) }
     }
@@ -248,6 +249,7 @@ fn Graph.evaluation_order(self, results: [Tag], take uses: Map<Tag, Int>) -> Lis
       unplaced.count_of(each) + order.count_of(each) == Int(counts.has(each))
     }
 
+    // The uses that are left are those of the parts that are still to be placed.
     invariant every each: Tag { uses_of(uses, each) == @uses_by(unplaced, each) }
     invariant every each: Tag {
       uses_of(counts, each) == results.count_of(each) + @uses_by(order, each) + uses_of(uses, each)
@@ -260,11 +262,9 @@ fn Graph.evaluation_order(self, results: [Tag], take uses: Map<Tag, Int>) -> Lis
 
     decreases unplaced.size
 
-    prove unplaced.count_of(part) == 1
     spec before = unplaced
     spec unplaced = without_part(unplaced, part)
     proof placing(self, before, part)
-    prove before.has(part)
     prove every each in order { @operand_count(part, each) == 0 } by {
       prove order.count_of(each) > 0
       prove @uses_by(before, each) == 0
@@ -281,9 +281,7 @@ fn Graph.evaluation_order(self, results: [Tag], take uses: Map<Tag, Int>) -> Lis
 
   prove every each in unplaced { false } by { none_is_left(self, unplaced, each) }
   prove unplaced.size == 0
-  spec backward = order
   order.reverse()
-  proof reversing(self, backward)
   order
 }
 

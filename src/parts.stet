@@ -1,4 +1,5 @@
-// Which parts a result is made of. None of this is compiled.
+// Which parts a result is made of, how often each is used, and the order to evaluate them in. The
+// proofs in evaluation.stet are written in these terms, and none of this is compiled.
 
 part of provenance
 
@@ -135,16 +136,7 @@ proof fn has_a_derivation<Label: Key + Copy + Owned>(graph: Graph<Label>, tag: T
 }
 
 proof fn keys_are_distinct(uses: Map<Tag, Int>) {
-  claim every part: Tag { keys_of(uses).count_of(part) == Int(uses.has(part)) } by {
-    distinct_once(keys_of(uses), part)
-  }
-}
-
-proof fn distinct_once(parts: [Tag], part: Tag) {
-  require parts.all_distinct(each => each)
-  claim parts.count_of(part) == Int(parts.has(part))
-
-  if parts.size > 0 { distinct_once(parts[..parts.size - 1], part) }
+  claim every part: Tag { keys_of(uses).count_of(part) == Int(uses.has(part)) }
 }
 
 proof fn placing<Label: Key + Copy + Owned>(graph: Graph<Label>, unplaced: [Tag], part: Tag) {
@@ -171,13 +163,6 @@ proof fn none_is_left<Label: Key + Copy + Owned>(graph: Graph<Label>, parts: [Ta
   }
 }
 
-proof fn reversing<Label: Key + Copy + Owned>(graph: Graph<Label>, parts: [Tag]) {
-  claim every part: Tag { parts.reversed().count_of(part) == parts.count_of(part) }
-  claim every part: Tag {
-    graph.uses_by(parts.reversed(), part) == graph.uses_by(parts, part)
-  }
-}
-
 proof fn taking_the_next<Label: Key + Copy + Owned>(
   graph: Graph<Label>,
   results: [Tag],
@@ -195,13 +180,10 @@ proof fn taking_the_next<Label: Key + Copy + Owned>(
       == graph.operand_count(order[done], part) + graph.uses_by(order[done + 1..], part)
   }
 
-  prove order.count_of(order[done]) > 0
-
   if results.first_where(whole => graph.contains(whole, order[done])) is some(whole)
       and graph.nodes.key_at(order[done].index) is :sum(a, b) | :product(a, b) {
     contains_operands(graph, whole, order[done])
     prove order.count_of(a) == 1 and order.count_of(b) == 1
-    prove graph.operand_count(order[done], a) > 0 and graph.operand_count(order[done], b) > 0
   }
 }
 
@@ -211,9 +193,7 @@ proof fn results_are_scheduled<Label: Key + Copy + Owned>(
   results: [Tag],
 ) {
   require graph.is_schedule(order, results), every tag in results { graph.has(tag) }
-  claim every tag in results { order.has(tag) and results.count_of(tag) > 0 } by {
-    prove order.count_of(tag) == 1
-  }
+  claim every tag in results { order.has(tag) and results.count_of(tag) > 0 }
 }
 
 proof fn a_failure_reaches_a_result<Label: Key + Copy + Owned, S: Semiring, E>(

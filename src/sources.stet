@@ -28,14 +28,6 @@ pub fn Graph.sources(self, tag: Tag) -> List<Label> {
         == (@nodes.position(:source(label)) is some(index) and parts[..done].has(Tag { index }))
     }
 
-    invariant every j in 0..labels.size {
-      every i in 0..j { @place_of(labels[i]) < @place_of(labels[j]) }
-    }
-
-    invariant every label in labels {
-      every later in parts[done..] { @place_of(label) < later.index }
-    }
-
     if @nodes.key_at(part.index) is :source(label) { labels.push(label) }
   }
 
@@ -65,6 +57,8 @@ proof fn used_sources_are_parts<Label: Key + Copy + Owned>(
   if graph.nodes.key_at(tag.index) is :sum(a, b) | :product(a, b) {
     used_sources_are_parts(graph, a, label)
     used_sources_are_parts(graph, b, label)
+
+    // A product only uses one side's sources if the other side has a derivation to pair them with.
     has_a_derivation(graph, a)
     has_a_derivation(graph, b)
     some_pairing_uses(graph.derivations(a), graph.derivations(b), label)
