@@ -16,8 +16,13 @@
 3. A result survives a withdrawal exactly when some derivation avoids every withdrawn source.
 4. No listed sufficient group contains another, each is enough for the result, and none is missing.
 5. A source is called indispensable exactly when every derivation uses it.
-6. The count is the number of derivations, and no derivation costs less than the cheapest.
+6. The count is the number of derivations. The cheapest is one of them, with the cost and the uses
+   that are reported, and none costs less.
 7. A common part is stored once and evaluated once, however many derivations pass through it.
+8. A result's sources are those that some derivation uses, and its confidence is that of its most
+   confident derivation.
+9. Evaluating fails only if a step of the computation does, and `max_groups` never refuses a result
+   that has no more derivations than that.
 
 ## Other rules
 - Equal labels are one source, and withdrawing a label that was never tagged does nothing.
@@ -30,5 +35,5 @@
 - A function that values labels is called once for each source of the result, in no promised order.
 - Groups of the same size, and the labels in a set, come in no promised order.
 - `max_groups` may also refuse a result that has few groups, if a part has more or a product has to
-  try more pairs. It never refuses one that has no more derivations than that.
+  try more pairs.
 - In a formula, zero and one are `#zero` and `#one`.

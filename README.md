@@ -68,29 +68,53 @@ share parts, `survivors` and `evaluate_all` visit those parts once for all of th
   fails with `TooManyGroups` and never returns a shorter list.
 
 ## What's proved
-These hold for every call that returns an answer.
+These hold for every call that returns an answer or fails.
 - `evaluate` and `evaluate_all` give what computing with those values from the start gives, if the
-  semiring's zero and one act as they should.
+  semiring's zero and one act as they should. They fail only if a step of that computation fails.
 - A tag stands for the sums and products that built it, whatever is added to the graph later.
+- No two tags of a graph stand for the same expression, and `source`, `plus` and `times` store at
+  most the one part that they return.
+- The order that's worked out for an evaluation has each part of the results once, after its
+  operands, and nothing else.
 - A result survives exactly when some derivation avoids every withdrawn source.
 - No listed group contains another, the smallest come first, and a set of sources is enough for the
   result exactly when it contains a listed group.
+- `sufficient_groups` never lists more than `max_groups`. It fails only if that's given, and the
+  result has more derivations than that.
+- `sources` lists just those that some derivation uses, once each, in the order the graph stores
+  them.
 - A source is indispensable exactly when every derivation uses it.
 - The count is the number of derivations.
-- The cheapest cost is that of a real derivation, and none costs less. `cheapest` fails exactly when
-  that cost doesn't fit in an Int. This proof needs a `cost_of` that can't panic on any label.
+- Some derivation has the cheapest `cost` and uses each source just as often as `uses` says, and
+  none costs less. `cheapest` fails exactly when that cost doesn't fit in an Int.
+- `confidence` is that of a real derivation, and none has more, or it's 0 if there's none. That's
+  exact, with a derivation's confidences multiplied in the groups that the pipeline gave them.
 
-The code is generic, and its proofs are checked for the uses in this folder: labels that are Ints or
-the demo's feeds, and the semirings and closures that are passed here. `evaluate` is also proved for
-a semiring of which nothing is known.
+Given tags that are in range and enough memory, `survives`, `survivors`, `sources`, `indispensable`,
+`count`, `cheapest` and `confidence` end without a panic, and `sufficient_groups` doesn't panic. For
+`count`, that leaves out running out of stack while big numbers are multiplied.
+
+Where the proofs stop:
+- All that's said of `cheapest` needs a `cost_of` that can't panic on any label. That `confidence`
+  ends without a panic needs the same of `confidence_of`.
+- The code is generic, and its proofs are checked for the uses in this folder: labels that are Ints
+  or the demo's feeds, and the semirings and closures that are passed here. `evaluate` and
+  `evaluate_all` are also proved for a semiring of which nothing is known.
 
 ## What's only tested
-Generated pipelines are compared with a model that lists every derivation, and test/large.stet tries
-a million sources. Only those tests and examples cover:
-- which sources the cheapest derivation uses, that `confidence` is that of the best derivation,
-  `sources` and `formula`;
-- that a common part is stored and evaluated once, and the time and memory that a question takes;
-- that a question ends without a panic, and that `evaluate` and `sufficient_groups` fail only for
-  the reasons given.
+Generated pipelines are compared with a model that lists every derivation, and with one that writes
+each expression out in full. test/large.stet tries a million sources. Only those tests and examples
+cover:
+- `formula`, and that the first of two alternatives that cost the same is the cheapest;
+- that `sources` are stored, and so listed, in the order they were first tagged;
+- that a semiring is called once for each sum and product, and a function that values labels once
+  for each source. Those calls are counted for `evaluate`, `evaluate_all`, `cheapest` and
+  `confidence`;
+- that a call fails with the very failure that its step gave;
+- that building a tag, `evaluate`, `evaluate_all` and `formula` end without a panic, and that
+  `sufficient_groups` ends;
+- the time and memory that a question takes.
 
-That a tag is in range, and a confidence is from 0 to 1, is checked on every call.
+## What's checked on every call
+A call panics if a tag is out of range, or if a confidence isn't from 0 to 1. The tests pass such a
+tag to every call that takes one, and such a confidence to `confidence` and to `evaluate`.
