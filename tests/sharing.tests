@@ -2,6 +2,7 @@
 // full, so two parts are the same exactly when their texts are.
 
 import provenance { Graph, Semiring, Tag }
+import system { FakeStdout }
 import ./pipelines { Source, Step, apply, pick, with_sources }
 
 // An expression's text, and that of each different source, sum and product in it.
@@ -65,29 +66,19 @@ test "tags are equal exactly when they were built alike, and each part is stored
   }
 }
 
-// Records each part that's evaluated. It's readonly, so that a `cost_of` may use it.
-port Work {
-  did(part: Str) readonly
-}
-
-data Noted {}
-
-Noted is Work {
-  fn did(self, _part: Str) {}
-}
-
-with Work = Noted {}
+// Each part is printed as it's evaluated, since printing is an effect that a `cost_of` may have.
+with Console = FakeStdout.new()
 
 fn noted(take part: Text) -> Text {
-  Work.did(part)
+  Console.print(part)
   part
 }
 
 // Returns the parts that the question evaluated, sorted, each as often as it was evaluated.
 fn work_of(question: fn()) -> List<Text> {
-  before = Work.did.calls.size
+  Console.out.clear()
   question()
-  Work.did.calls[before..].map(call => "{call.args.part}").sorted()
+  Console.out.utf8_lossy().lines().map(line => "{line}").sorted()
 }
 
 // Writes the expression out. A graph has dropped the steps that a zero or a one would change.
@@ -128,14 +119,14 @@ test "cheapest and confidence ask once about each of a result's sources" (steps:
     sources = parts_of([written[i]]).filter(part => Source.from_name(part) is not none)
     expect work_of(() => {
       _ = graph.cheapest(tag, source => {
-        Work.did(source.name)
+        Console.print(source.name)
         Int(source)
       })
     }) == sources
 
     expect work_of(() => {
       _ = graph.confidence(tag, source => {
-        Work.did(source.name)
+        Console.print(source.name)
         0.5
       })
     }) == sources
