@@ -26,3 +26,16 @@ test "a sum of rows that share a part holds only a few values, whichever way it 
   for row in joined { right_leaning = graph.plus(row, right_leaning) }
   expect graph.most_values_held(each(left_leaning, right_leaning)) <= 3
 }
+
+test "a sum over the stages of a running product holds only a few values" {
+  var graph = Graph<Int>.new(), running = Tag.one(), outputs = List<Tag>()
+  report = graph.source(-1)
+  for stage in 0..1000 {
+    inputs = [running, graph.source(2 * stage), graph.source(2 * stage + 1)]
+    running = graph.product(inputs)
+    outputs.push(graph.times(running, report))
+  }
+
+  at_any_stage = graph.sum(outputs)
+  expect graph.most_values_held(at_any_stage) <= 4
+}
