@@ -39,13 +39,7 @@ type Node<Label: Key + Copy + Owned> =
 
 // Holds the expressions of many results, with each common part stored once. A tag is a position in
 // the set of nodes, so the same set finds a node by its tag and a tag by its node.
-pub type Graph<Label: Key + Copy + Owned> {
-  nodes: Set<Node<Label>>,
-
-  // The longest path from each node to a source. It only decides the order of evaluation.
-  heights: List<Int>,
-}
-  claim @heights.size == @nodes.size
+pub type Graph<Label: Key + Copy + Owned> { nodes: Set<Node<Label>> }
   claim @nodes.size >= 2 and @nodes.key_at(0) is :zero and @nodes.key_at(1) is :one
   claim every index in 0..@nodes.size { has_valid_operands(@nodes.key_at(index), index) }
 
@@ -53,7 +47,7 @@ pub fn Graph.new() -> Graph<Label> {
   var nodes = Set<Node<Label>>()
   nodes.put(:zero)
   nodes.put(:one)
-  Graph { nodes, heights: [0, 0] }
+  Graph { nodes }
 }
 
 // Returns how many different sources, sums and products the graph stores.
@@ -138,13 +132,6 @@ fn Graph.intern(edit self, take node: Node<Label>) -> Tag {
   claim @stores_only(result, old self)
 
   if @nodes.position(node) is some(index) { return Tag { index } }
-  height = if node is :sum(a, b) | :product(a, b) {
-    1 + max(@heights[a.index], @heights[b.index])
-  } else {
-    0
-  }
-
   @nodes.put(node)
-  @heights.push(height)
   Tag { index: @nodes.size - 1 }
 }

@@ -226,6 +226,8 @@ fn Graph.evaluation_order(self, results: [Tag], take uses: Map<Tag, Int>) -> Lis
   claim never panics
   claim terminates
 
+  work = @work_per_use(uses)
+
   // The order is built from its end, and a part is ready once all its uses have been placed.
   var order = List<Tag>(), ready = List<Tag>()
   spec counts = uses
@@ -272,8 +274,8 @@ fn Graph.evaluation_order(self, results: [Tag], take uses: Map<Tag, Int>) -> Lis
 
     order.push(part)
     if @nodes.key_at(part.index) is :sum(a, b) | :product(a, b) {
-      // The taller operand is evaluated first, so that the other isn't held all that time.
-      (first, second) = if @heights[a.index] >= @heights[b.index] { (a, b) } else { (b, a) }
+      // The operand that's more work goes first, so that the other isn't held all that time.
+      (first, second) = if work[a] >= work[b] { (a, b) } else { (b, a) }
       place_use(edit uses, edit ready, first)
       place_use(edit uses, edit ready, second)
     }
@@ -283,6 +285,28 @@ fn Graph.evaluation_order(self, results: [Tag], take uses: Map<Tag, Int>) -> Lis
   prove unplaced.size == 0
   order.reverse()
   order
+}
+
+// Estimates how many parts are evaluated for the sake of one use of each part. A shared part's work
+// is split among its uses, so a running product doesn't outweigh the sum that collects its stages.
+fn Graph.work_per_use(self, uses: Map<Tag, Int>) -> Map<Tag, F64> {
+  proved require every part, _ in uses { @has(part) and @has_operands_in(part, uses) }
+  claim every part: Tag { result.has(part) == uses.has(part) }
+  claim never panics
+  claim terminates
+
+  var work = Map<Tag, F64>()
+  for part in operands_first(uses.keys()) {
+    on_operands = if @nodes.key_at(part.index) is :sum(a, b) | :product(a, b) {
+      work[a] + work[b]
+    } else {
+      0.0
+    }
+
+    work[part] = (1.0 + on_operands) / F64(uses[part])
+  }
+
+  work
 }
 
 fn place_use(edit uses: Map<Tag, Int>, edit ready: List<Tag>, part: Tag) {
