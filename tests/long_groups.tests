@@ -4,7 +4,7 @@ import provenance { Graph, Tag }
 import tasks
 
 // That's far more than these answers need, and far less than a pass over the rows for each row.
-const limits = tasks.Limits { cpu: :total(4s), memory: 32 << 20 }
+const limits = tasks.Limits { cpu: :total(1s), memory: 32 << 20 }
 
 fn group_sizes(graph: Graph<Int>, tag: Tag) -> List<Int> {
   tasks.isolated(limits: limits, () => graph.sufficient_groups(tag).map(group => group.size))
@@ -27,4 +27,49 @@ test "rows that each have an optional detail are one group" {
   }
 
   expect group_sizes(graph, tag) == [20_000]
+}
+
+// Each stage has a row and a detail of its own. The other sources are the same for all stages.
+type Input = row | detail | settings | backup
+
+// Inputs that are used together.
+type Term = List<Input> where it.size <= 3
+
+fn label_of(input: Input, stage: Int) -> Int {
+  match input {
+    :row => 2 * stage
+    :detail => 2 * stage + 1
+    :settings => -1
+    :backup => -2
+  }
+}
+
+fn tag_of(edit graph: Graph<Int>, term: [Input], stage: Int) -> Tag {
+  sources = term.map(input => graph.source(label_of(input, stage)))
+  graph.product(sources)
+}
+
+test "a product doesn't fill in the groups that it's going to drop" (
+  needed: Term,
+  optional: Term,
+  has_alternative: Bool,
+  is_joined_first: Bool,
+) {
+  stages = 3000
+  var graph = Graph<Int>.new(), any_row = Tag.zero(), factors = List<Tag>()
+  for stage in 0..stages {
+    term = tag_of(edit graph, needed, stage)
+    longer = tag_of(edit graph, needed + optional, stage)
+    factors.push(if has_alternative { graph.plus(longer, term) } else { term })
+
+    with_settings = tag_of(edit graph, needed + [:settings], stage)
+    any_row = graph.plus(any_row, with_settings)
+  }
+
+  factors.insert(if is_joined_first { 0 } else { stages }, any_row)
+  joined = graph.product(factors)
+
+  var labels = Set.of([label_of(:settings, 0)])
+  for stage in 0..stages { labels.extend(needed.map(input => label_of(input, stage))) }
+  expect group_sizes(graph, joined) == [labels.size]
 }
