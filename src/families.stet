@@ -4,8 +4,13 @@ import ./label_sets
 import ./minimal_sets { are_smallest_first, covers, minimal, none_contains_another, split_by_cover }
 
 // Each of the groups is enough for a result, but some may contain others. Dropping those after
-// every step would make a long sum quadratic, so that waits until the list has doubled.
-pub type Family<Label: Key + Copy + Owned> { groups: List<Set<Label>>, size_when_reduced: Size }
+// every step would make a long sum quadratic, so that waits until the groups or their labels have
+// doubled.
+pub type Family<Label: Key + Copy + Owned> {
+  groups: List<Set<Label>>,
+  size_when_reduced: Size,
+  weight_when_reduced: F64,
+}
 
 pub data TooManyGroups { max_groups: Size }
 
@@ -19,12 +24,17 @@ fn check_limit(count: i128, max_groups: Size?) fails TooManyGroups {
   if max_groups is some(limit) and count > limit { fail TooManyGroups { max_groups: limit } }
 }
 
+// How many labels the groups hold between them. It only decides when to reduce, so it may round.
+fn weight<Label: Key + Copy + Owned>(groups: [Set<Label>]) -> F64 {
+  groups.sum(group => F64(group.size))
+}
+
 pub fn Family.of(take groups: List<Set<Label>>) -> Family<Label> {
   claim every set: Set<Label> { result.is_met_by(set) == covers(old groups, set) }
   claim result.size() <= (old groups).size
 
   reduced = minimal(groups)
-  Family { size_when_reduced: reduced.size, groups: reduced }
+  Family { size_when_reduced: reduced.size, weight_when_reduced: weight(reduced), groups: reduced }
 }
 
 fn Family.within_limit(take groups: List<Set<Label>>, max_groups: Size?) -> Family<Label>
@@ -66,6 +76,7 @@ pub fn Family.plus(take self, take other: Family<Label>, max_groups: Size?) -> F
   var larger = self, smaller = other
   if larger.groups.size < smaller.groups.size { swap(edit larger, edit smaller) }
   larger.groups.append(take smaller.groups)
+  larger.weight_when_reduced = max(larger.weight_when_reduced, smaller.weight_when_reduced)
   if larger.groups.size > 2 * larger.size_when_reduced {
     Family.within_limit(take larger.groups, max_groups)
   } else {
@@ -106,22 +117,54 @@ pub fn Family.times(take self, take other: Family<Label>, max_groups: Size?) -> 
   Family.within_limit(left.covered + right.covered + pairs, max_groups)
 }
 
-// Adds the labels to every group in place, so that a long product takes linear time.
+// Multiplies by a single group.
 fn Family.with_group(take self, take labels: Set<Label>) -> Family<Label> {
   claim every set: Set<Label> {
     result.is_met_by(set) == ((old self).is_met_by(set) and set.has_all(old labels))
   }
 
-  claim result.size() == (old self).size()
+  claim result.size() <= (old self).size()
 
-  if @groups.size == 1 {
-    only = @groups.remove(0)
-    @groups.push(label_sets.union(only, labels))
-  } else {
-    for edit group in @groups { group.add_all(labels) }
+  // Groups that are about to get the same labels only differ in their others. So the ones that will
+  // contain another can be dropped before the labels are copied into them.
+  to_copy = F64(@groups.size) * F64(labels.size)
+  if @groups.size > 1 and weight(@groups) + to_copy > 2.0 * @weight_when_reduced {
+    @groups = minimal(each_without(@groups, labels))
+    @size_when_reduced = min(@size_when_reduced, @groups.size)
+    @weight_when_reduced = weight(@groups) + F64(@groups.size) * F64(labels.size)
   }
 
+  @groups = each_with(take @groups, labels)
   self
+}
+
+fn each_without<Label: Key + Copy + Owned>(
+  groups: [Set<Label>],
+  labels: Set<Label>,
+) -> List<Set<Label>> {
+  claim every set: Set<Label> {
+    if set.has_all(labels) { covers(result, set) == covers(groups, set) }
+  }
+
+  claim result.size == groups.size
+
+  groups.map(group => group.difference(labels))
+}
+
+// Adds the labels to every group in place, so that a long product takes linear time.
+fn each_with<Label: Key + Copy + Owned>(
+  take groups: List<Set<Label>>,
+  take labels: Set<Label>,
+) -> List<Set<Label>> {
+  claim every set: Set<Label> {
+    covers(result, set) == (covers(old groups, set) and set.has_all(old labels))
+  }
+
+  claim result.size == (old groups).size
+
+  if groups.size == 1 { return [label_sets.union(groups.remove(0), labels)] }
+  for edit group in groups { group.add_all(labels) }
+  groups
 }
 
 fn unions_of_pairs<Label: Key + Copy + Owned>(
