@@ -3,8 +3,9 @@
 import provenance { Graph, Tag }
 import tasks
 
-// That's far more than these answers need, and far less than a pass over the rows for each row.
-const limits = tasks.Limits { cpu: :total(1s), memory: 32 << 20 }
+// That's a few times what these answers need, and far less than a pass over the rows for each row.
+// A test measures CPU time in steps, so the speed of the machine doesn't matter.
+const limits = tasks.Limits { cpu: :total(250ms), memory: 32 << 20 }
 
 fn group_sizes(graph: Graph<Int>, tag: Tag) -> List<Int> {
   tasks.isolated(limits: limits, () => graph.sufficient_groups(tag).map(group => group.size))
@@ -72,4 +73,28 @@ test "a product doesn't fill in the groups that it's going to drop" (
   var labels = Set.of([label_of(:settings, 0)])
   for stage in 0..stages { labels.extend(needed.map(input => label_of(input, stage))) }
   expect group_sizes(graph, joined) == [labels.size]
+}
+
+test "rows that could each come from a backup have two groups" {
+  var graph = Graph<Int>.new(), tag = Tag.one()
+  backup = graph.source(-1)
+  for row in 0..10_000 {
+    live = graph.source(row)
+    either = graph.plus(live, backup)
+    tag = graph.times(tag, either)
+  }
+
+  expect group_sizes(graph, tag) == [1, 10_000]
+}
+
+test "a chain with the same fallback at every stage has two groups" {
+  var graph = Graph<Int>.new(), tag = Tag.one()
+  fallback = graph.source(-1)
+  for stage in 0..10_000 {
+    input = graph.source(stage)
+    next = graph.times(tag, input)
+    tag = graph.plus(next, fallback)
+  }
+
+  expect group_sizes(graph, tag) == [1, 10_000]
 }
