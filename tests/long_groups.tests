@@ -98,3 +98,39 @@ test "a chain with the same fallback at every stage has two groups" {
 
   expect group_sizes(graph, tag) == [1, 10_000]
 }
+
+// Alternatives that are the same for all stages.
+table Fallback | terms: List<Term> {
+  nothing      | []
+  backup       | [[:backup]]
+  either       | [[:settings], [:backup]]
+  both         | [[:settings, :backup]]
+  repeated     | [[:backup], [:backup, :settings], [:backup]]
+}
+
+fn with_fallback(edit graph: Graph<Int>, tag: Tag, fallback: Fallback, leans_left: Bool) -> Tag {
+  terms = fallback.terms.map(term => tag_of(edit graph, term, 0))
+  any_term = graph.sum(terms)
+  if leans_left { graph.plus(tag, any_term) } else { graph.plus(any_term, tag) }
+}
+
+test "a stage's work doesn't grow with the one long group that passes through it" (
+  needed: Term,
+  for_input: Fallback,
+  for_output: Fallback,
+  leans_left: Bool,
+) {
+  var graph = Graph<Int>.new(), chain = Tag.one(), terms = List<Tag>()
+  for stage in 0..3000 {
+    term = tag_of(edit graph, needed + [:row], stage)
+    terms.push(term)
+    input = with_fallback(edit graph, term, for_input, leans_left)
+    output = if leans_left { graph.times(chain, input) } else { graph.times(input, chain) }
+    chain = with_fallback(edit graph, output, for_output, leans_left)
+  }
+
+  // It takes every stage's inputs, or else one of the fallbacks.
+  var flat = graph.product(terms)
+  for fallback in [for_input, for_output] { flat = with_fallback(edit graph, flat, fallback, true) }
+  expect group_sizes(graph, chain) == group_sizes(graph, flat)
+}
