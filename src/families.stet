@@ -102,8 +102,7 @@ pub fn Family.times(take self, take other: Family<Label>, max_groups: Size?) -> 
   // one that's nearly the same, doesn't make every pair only to drop it.
   lefts = @into_minimal(max_groups)
   rights = other.into_minimal(max_groups)
-  left = split_by_cover(lefts, rights)
-  right = split_by_cover(rights, lefts)
+  (left, right) = split_by_cover(lefts, rights)
   proof no_more_than_all_pairs(
     left.covered.size,
     left.others.size,
@@ -168,14 +167,17 @@ fn each_with<Label: Key + Copy + Owned>(
 }
 
 fn unions_of_pairs<Label: Key + Copy + Owned>(
-  lefts: [Set<Label>],
-  rights: [Set<Label>],
+  take lefts: List<Set<Label>>,
+  take rights: List<Set<Label>>,
 ) -> List<Set<Label>> {
   claim every set: Set<Label> {
-    covers(result, set) == (covers(lefts, set) and covers(rights, set))
+    covers(result, set) == (covers(old lefts, set) and covers(old rights, set))
   }
 
-  claim result.size == lefts.size * rights.size
+  claim result.size == (old lefts).size * (old rights).size
+
+  if rights.size == 1 { return each_with(lefts, rights.remove(0)) }
+  if lefts.size == 1 { return each_with(rights, lefts.remove(0)) }
 
   var unions = List<Set<Label>>()
   for left in lefts {

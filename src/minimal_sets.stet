@@ -14,9 +14,10 @@ pub fn minimal<Label: Key + Copy + Owned>(take sets: List<Set<Label>>) -> List<S
   sets.sort_by_int(set => set.size)
   spec sorted = sets
 
+  last = sets.size - 1
   var kept = List<Set<Label>>(), index = SubsetIndex<Label>.new()
   for done, set in take sets {
-    invariant every other: Set<Label> { index.covers(other) == covers(kept, other) }
+    invariant every other: Set<Label> { done > last or index.covers(other) == covers(kept, other) }
     invariant every other: Set<Label> { covers(kept, other) == covers(sorted[..done], other) }
     invariant kept.size <= done
     invariant none_contains_another(kept) and are_smallest_first(kept)
@@ -26,7 +27,9 @@ pub fn minimal<Label: Key + Copy + Owned>(take sets: List<Set<Label>>) -> List<S
 
     if index.has_subset_of(set) { continue }
     prove every smaller in kept { not smaller.has_all(set) } by { no_room_for_more(smaller, set) }
-    index.add(set)
+
+    // Nothing is compared with the last set, which may be far larger than all the others.
+    if done < last { index.add(set) }
     kept.push(set)
   }
 
@@ -35,38 +38,69 @@ pub fn minimal<Label: Key + Copy + Owned>(take sets: List<Set<Label>>) -> List<S
 
 pub data Split<Label: Key + Copy + Owned> { covered: List<Set<Label>>, others: List<Set<Label>> }
 
-// Separates the sets that contain one of the subsets from those that don't.
+// Separates each list's sets that contain one of the other list's from those that don't.
 pub fn split_by_cover<Label: Key + Copy + Owned>(
+  take lefts: List<Set<Label>>,
+  take rights: List<Set<Label>>,
+) -> (Split<Label>, Split<Label>) {
+  claim result.0.is_split_of(old lefts) and result.1.is_split_of(old rights)
+  claim every other: Set<Label> {
+    if covers(result.0.covered, other) or covers(result.1.covered, other) {
+      covers(old lefts, other) and covers(old rights, other)
+    }
+  }
+
+  left_index = index_for(lefts, rights)
+  right_index = index_for(rights, lefts)
+  (split_by(lefts, left_index), split_by(rights, right_index))
+}
+
+// Indexes the subsets that are small enough to be inside one of the sets.
+fn index_for<Label: Key + Copy + Owned>(
   sets: [Set<Label>],
   subsets: [Set<Label>],
-) -> Split<Label> {
+) -> SubsetIndex<Label> {
   claim every other: Set<Label> {
-    covers(sets, other) == (covers(result.covered, other) or covers(result.others, other))
+    if result.covers(other) { covers(subsets, other) }
   }
 
-  claim every other: Set<Label> {
-    if covers(result.covered, other) { covers(subsets, other) }
-  }
-
-  claim result.covered.size + result.others.size == sets.size
-
+  largest = sets.max_by(set => set.size)?.size else 0
   var index = SubsetIndex<Label>.new()
   for done, subset in subsets {
-    invariant every other: Set<Label> { index.covers(other) == covers(subsets[..done], other) }
+    invariant every other: Set<Label> {
+      if index.covers(other) { covers(subsets[..done], other) }
+    }
 
-    index.add(subset)
+    if subset.size <= largest { index.add(subset) }
   }
 
+  index
+}
+
+fn split_by<Label: Key + Copy + Owned>(
+  take sets: List<Set<Label>>,
+  index: SubsetIndex<Label>,
+) -> Split<Label> {
+  claim result.is_split_of(old sets)
+  claim every other: Set<Label> {
+    if covers(result.covered, other) { index.covers(other) }
+  }
+
+  spec all = sets
   var split = Split<Label> { covered: [], others: [] }
-  for done, set in sets {
-    invariant every other: Set<Label> {
-      covers(sets[..done], other) == (covers(split.covered, other) or covers(split.others, other))
-    }
+  for done, set in take sets {
+    invariant split.is_split_of(all[..done])
 
     if index.has_subset_of(set) { split.covered.push(set) } else { split.others.push(set) }
   }
 
   split
+}
+
+pub spec fn Split.is_split_of(self, sets: [Set<Label>]) -> Bool {
+  @covered.size + @others.size == sets.size and every other: Set<Label> {
+    covers(sets, other) == (covers(@covered, other) or covers(@others, other))
+  }
 }
 
 // Whether one of the sets is inside the other set.
