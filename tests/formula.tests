@@ -24,6 +24,18 @@ test "a common part is written once" {
   expect graph.formula(tag).lines().size == 101
 }
 
+test "a label isn't mistaken for a common part's name, or for a sum" {
+  var graph = Graph<Text>.new()
+  tickets = [graph.source("#1"), graph.source("#2")]
+  either = graph.sum(tickets)
+  joined = graph.product([either, either, tickets[0]])
+  expect graph.formula(joined).lines() == [`#1 * #1 * "#1"`, `#1 = "#1" + "#2"`]
+
+  inputs = [graph.source("soup"), graph.source("salt + pepper")]
+  seasoned = graph.product(inputs)
+  expect graph.formula(seasoned) == `soup * "salt + pepper"`
+}
+
 test "a formula reads back as the same derivations" (steps: List<Step>) {
   pipeline = run(steps)
   for i, tag in pipeline.tags {
