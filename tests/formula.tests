@@ -44,6 +44,42 @@ test "a formula reads back as the same derivations" (steps: List<Step>) {
   }
 }
 
+// Labels that look like a formula, or like any piece of one.
+fn misleading_labels() -> List<Text> {
+  var labels = Set<Text>.of(["#zero", "#one", "#1", "#1 * #1\n#1 = a + b", `"a`, `b"`, `"a + b"`])
+  sample = "(a + b) * a"
+  for end in 0..=sample.size {
+    for start in 0..=end { labels.add(sample[start..end]) }
+  }
+
+  labels.keys()
+}
+
+test "results with different derivations never have the same formula" {
+  var graph = Graph<Text>.new(), meanings = Map<Text, List<List<Text>>>()
+  meanings[graph.formula(Tag.zero())] = []
+  meanings[graph.formula(Tag.one())] = [[]]
+  labels = misleading_labels()
+  for x in labels {
+    for y in labels {
+      (first, second) = (graph.source(x), graph.source(y))
+      either = graph.plus(first, second)
+      squared = graph.times(either, either)
+      results: List<(Tag, List<List<Text>>)> = [
+        (first, [[x]]),
+        (either, [[x], [y]]),
+        (graph.times(first, second), [[x, y]]),
+        (graph.times(either, first), [[x, x], [y, x]]),
+        (squared, [[x, x], [x, y], [y, x], [y, y]]),
+      ]
+
+      for (tag, ways) in results {
+        expect meanings.get_or_insert(graph.formula(tag), ways) == ways
+      }
+    }
+  }
+}
+
 // Derivations whose sources are numbers, so that they can be sorted.
 type Ways = List<List<Int>>
 
