@@ -2,9 +2,12 @@
 
 part of provenance
 
+import json
+
 // Returns the expression, as in "orders * (east + west)". A sum or a product that's used more than
-// once gets a name such as #1 and a line of its own, so the text is as compact as the graph. Labels
-// are written as they are, so the text isn't meant to be parsed.
+// once gets a name such as #1 and a line of its own, so the text is as compact as the graph. A
+// label that could be mistaken for that notation is quoted. The text is for people, and not for
+// parsing.
 pub fn Graph.formula<Label: Key + Copy + Owned + Shown>(self, tag: Tag) -> Text {
   require @has(tag)
 
@@ -45,7 +48,7 @@ fn Graph.write_part<Label: Key + Copy + Owned + Shown>(
         // Plain 0 and 1 could be mistaken for labels that are numbers.
         :zero => text.add("#zero")
         :one => text.add("#one")
-        :source(label) => text.add("{label}")
+        :source(label) => text.add(quoted_if_needed("{label}"))
         :sum(_, _) if piece is :factor(_) =>
           pending.extend([:symbol(")"), :term(part), :symbol("(")])
         :sum(a, b) => pending.extend([:term(b), :symbol(" + "), :term(a)])
@@ -53,4 +56,28 @@ fn Graph.write_part<Label: Key + Copy + Owned + Shown>(
       }
     }
   }
+}
+
+fn quoted_if_needed(take label: Text) -> Text {
+  is_plain = not label.is_empty()
+    and label.trim() == label
+    and not label.has_controls()
+    and label[0] is not '#' | '"'
+    and label.find_in(operators) is none
+    and has_balanced_parentheses(label)
+  if is_plain { label } else { json.quote(label) }
+}
+
+const operators = ascii_set("+*")
+
+// A label such as the tuple (7, 1) doesn't need quotes, since its parentheses group nothing else.
+fn has_balanced_parentheses(label: Str) -> Bool {
+  var depth = 0
+  for byte in label.bytes {
+    if byte == '(' { depth += 1 }
+    if byte == ')' { depth -= 1 }
+    if depth < 0 { return false }
+  }
+
+  depth == 0
 }

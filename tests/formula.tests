@@ -36,6 +36,16 @@ test "a label isn't mistaken for a common part's name, or for a sum" {
   expect graph.formula(seasoned) == `soup * "salt + pepper"`
 }
 
+test "a label is only quoted if it could mislead" {
+  var graph = Graph<Text>.new()
+  plain = each("east stock", "row #7", "-1", `("orders", 1)`, "größe")
+  tag = graph.source(plain)
+  expect graph.formula(tag) == plain
+
+  odd = [graph.source(""), graph.source("a "), graph.source("a\nb"), graph.source(")(")]
+  expect odd.map(each => graph.formula(each)) == [`""`, `"a "`, `"a\nb"`, `")("`]
+}
+
 test "a formula reads back as the same derivations" (steps: List<Step>) {
   pipeline = run(steps)
   for i, tag in pipeline.tags {
