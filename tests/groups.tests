@@ -1,5 +1,5 @@
 import provenance { Graph, Tag, TooManyGroups }
-import ./pipelines { Step, all_sets, pick, run, with_sources }
+import ./pipelines { Source, Step, all_sets, apply, pick, run, with_sources }
 
 test "the groups are the sufficient sets that have no source to spare" (steps: List<Step>) {
   pipeline = run(steps)
@@ -100,6 +100,26 @@ test "a limit of the number of derivations is enough, and one below the groups i
     if all.is_empty() { continue }
     expect graph.sufficient_groups(tag, max_groups: all.size - 1) fails TooManyGroups { max_groups }
       and max_groups == all.size - 1
+  }
+}
+
+test "a limit only refuses a result if a part has more groups, or a product more pairs" (
+  steps: List<Step>,
+) {
+  var graph = Graph<Source>.new(), tags = List<Tag>(), sizes = List<Int>(), limits = List<Int>()
+  for step in with_sources(steps) {
+    tag = apply(edit graph, tags, step)
+    all = graph.sufficient_groups(tag)
+    limit = max(all.size, match step {
+      :zero | :one | :source(_) => 0
+      :plus(x, y) => max(pick(limits, x), pick(limits, y))
+      :times(x, y) => max(max(pick(limits, x), pick(limits, y)), pick(sizes, x) * pick(sizes, y))
+    })
+
+    expect graph.sufficient_groups(tag, max_groups: limit) == all
+    tags.push(tag)
+    sizes.push(all.size)
+    limits.push(limit)
   }
 }
 
