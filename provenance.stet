@@ -44,6 +44,8 @@ pub type Graph<Label: Key + Copy + Owned> { nodes: Set<Node<Label>> }
   claim every index in 0..@nodes.size { has_valid_operands(@nodes.key_at(index), index) }
 
 pub fn Graph.new() -> Graph<Label> {
+  claim result.part_count() == 0
+
   var nodes = Set<Node<Label>>()
   nodes.put(:zero)
   nodes.put(:one)
@@ -57,6 +59,16 @@ pub fn Graph.part_count(self) -> Int { @nodes.size - 2 }
 pub fn Graph.source(edit self, take label: Label) -> Tag {
   claim @has(result) and @expression(result) == :source(old label)
   claim @extends(old self) and @stores_only(result, old self)
+  claim never panics
+  claim terminates
+
+  // A new source comes after all the others, and no source moves.
+  claim every other: Label {
+    if (old self).place_of(other) >= 0 {
+      @place_of(other) == (old self).place_of(other)
+        and ((old self).place_of(old label) >= 0 or @place_of(other) < @place_of(old label))
+    }
+  }
 
   @intern(:source(label))
 }
@@ -67,6 +79,8 @@ pub fn Graph.plus(edit self, a: Tag, b: Tag) -> Tag {
   claim @has(result)
   claim @expression(result) == (old self).expression(a).plus((old self).expression(b))
   claim @extends(old self) and @stores_only(result, old self)
+  claim never panics
+  claim terminates
 
   if a == Tag.zero() { return b }
   if b == Tag.zero() { return a }
@@ -82,6 +96,8 @@ pub fn Graph.times(edit self, a: Tag, b: Tag) -> Tag {
   claim @has(result)
   claim @expression(result) == (old self).expression(a).times((old self).expression(b))
   claim @extends(old self) and @stores_only(result, old self)
+  claim never panics
+  claim terminates
 
   if a == Tag.zero() or b == Tag.zero() { return Tag.zero() }
   if a == Tag.one() { return b }
@@ -94,6 +110,8 @@ pub fn Graph.sum(edit self, tags: [Tag]) -> Tag {
   require tags.all(tag => @has(tag))
   claim @has(result) and @expression(result) == (old self).sum_of(tags)
   claim @extends(old self) and @part_count() <= (old self).part_count() + tags.size
+  claim never panics
+  claim terminates
 
   var total = Tag.zero()
   for tag in tags {
@@ -110,6 +128,8 @@ pub fn Graph.product(edit self, tags: [Tag]) -> Tag {
   require tags.all(tag => @has(tag))
   claim @has(result) and @expression(result) == (old self).product_of(tags)
   claim @extends(old self) and @part_count() <= (old self).part_count() + tags.size
+  claim never panics
+  claim terminates
 
   var total = Tag.one()
   for tag in tags {

@@ -110,7 +110,7 @@ pub spec fn Derivation.is_tallied_by(self, uses: Map<Label, Nat>) -> Bool {
 }
 
 // The derivation that takes the cheaper side of each sum, or the first if they cost the same.
-spec fn Expression.cheapest_derivation(self, cost_of: fn(Label) -> Int) -> Derivation<Label> {
+pub spec fn Expression.cheapest_derivation(self, cost_of: fn(Label) -> Int) -> Derivation<Label> {
   match self {
     :zero | :one => Derivation { sources: [] }
     :source(label) => Derivation { sources: [label] }

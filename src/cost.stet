@@ -26,6 +26,11 @@ pub fn Graph.cheapest(self, tag: Tag, cost_of: readonly fn(Label) -> Int) -> Che
     }) and every derivation in @derivations(tag) { derivation.cost(cost_of) >= cheapest.cost }
   }
 
+  // It's the derivation that takes the first of two alternatives that cost the same.
+  claim if succeeds and result is some(cheapest) {
+    @expression(tag).cheapest_derivation(cost_of).is_tallied_by(cheapest.uses)
+  }
+
   claim fails
     == (@expression(tag).least_cost(cost_of) is some(least)
       and not Int.min_value() <= least <= Int.max_value())
