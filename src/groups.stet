@@ -34,6 +34,7 @@ pub fn Graph.sufficient_groups(self, tag: Tag, max_groups: Size? = none) -> List
   claim if fails { max_groups is some(limit) and @derivations(tag).size > limit }
 
   claim never panics
+  claim terminates
 
   prove every available: Set<Label> {
     @expression(tag).holds(:only(available))

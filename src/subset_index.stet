@@ -67,12 +67,19 @@ fn child_or_insert<Label: Key + Copy + Owned>(
 // Returns whether some stored set has only labels that are in this one.
 pub fn SubsetIndex.has_subset_of(self, set: Set<Label>) -> Bool {
   claim result == @covers(set)
+  claim terminates
 
   var reached: List<Size> = [root], visited: Size = 0
   while visited < reached.size {
     invariant every at in reached { at < @nodes.size and @nodes[at].is_within(set) }
     invariant every at in reached[..visited] { @nodes[at].is_explored(set, reached) }
 
+    // Only a node's parent reaches it, so no node is reached twice.
+    invariant every at in reached { at == root or reached[..visited].has(@nodes[at].parent) }
+    invariant reached.all_distinct(at => at)
+    decreases @nodes.size - visited
+
+    proof pigeonhole_in_range(reached, at => at, 0, @nodes.size)
     node = @nodes[reached[visited]]
     if node.ends_a_set { return true }
     node.push_children_in(set, edit reached)
@@ -91,7 +98,13 @@ pub fn SubsetIndex.has_subset_of(self, set: Set<Label>) -> Bool {
 // Goes through whichever is smaller, since the root may have a million children and a set may have
 // a million labels.
 fn Node.push_children_in(self, set: Set<Label>, edit reached: List<Size>) {
-  claim (old reached).is_prefix_of(reached)
+  proved require reached.all_distinct(at => at)
+  proved require every label, child in @children {
+    not reached.has(child)
+      and every other, sibling in @children { other == label or sibling != child }
+  }
+
+  claim (old reached).is_prefix_of(reached) and reached.all_distinct(at => at)
   claim every label, child in @children {
     if set.has(label) { reached.has(child) }
   }
@@ -107,8 +120,10 @@ fn Node.push_children_in(self, set: Set<Label>, edit reached: List<Size>) {
   } else {
     for label in set {
       invariant every each, child in @children {
-        if set.has(each) and not _rest.has(each) { reached.has(child) }
+        reached.has(child) == (set.has(each) and not _rest.has(each))
       }
+
+      invariant reached.all_distinct(at => at)
 
       if @children.get(label) is some(child) { reached.push(child) }
     }
@@ -134,9 +149,11 @@ spec fn Node.is_explored(self, set: Set<Label>, reached: [Size]) -> Bool {
 spec fn is_trie<Label: Key + Copy + Owned>(nodes: [Node<Label>]) -> Bool {
   nodes.size > 0
     and nodes[root].path.size == 0
-    and (every node in nodes {
+    and (every at, node in nodes {
       every label, child in node.children {
-        child < nodes.size and nodes[child].path == node.path + [label]
+        child < nodes.size
+          and nodes[child].parent == at
+          and nodes[child].path == node.path + [label]
       }
     })
     and every at in 1..nodes.size {
