@@ -28,7 +28,22 @@ fn check_product(graph: Graph<Int>, tag: Tag) {
   check("a product's survival", not graph.survives(tag, Set<Int>.of([7])))
   check("a product's sources", graph.sources(tag).size == row_count)
   check("a product's indispensable sources", graph.indispensable(tag)?.size == row_count)
-  check("a product's groups", graph.sufficient_groups(tag).map(group => group.size) == [row_count])
+  check("a product's groups", group_sizes(graph, tag) == [row_count])
+}
+
+// Long products whose parts have many groups, or a long one, and whose answers are short.
+fn check_few_groups(edit graph: Graph<Int>, rows: [Tag], sum: Tag, product: Tag) {
+  any_and_all = graph.times(sum, product)
+  check("the groups of any row with all rows", group_sizes(graph, any_and_all) == [row_count])
+
+  backup = graph.source(-1)
+  backed_up = rows.map(row => graph.plus(row, backup))
+  total = graph.product(backed_up)
+  check("the groups of rows with a backup", group_sizes(graph, total) == [1, row_count])
+}
+
+fn group_sizes(graph: Graph<Int>, tag: Tag) -> List<Int> {
+  graph.sufficient_groups(tag).map(group => group.size)
 }
 
 fn main() {
@@ -39,6 +54,7 @@ fn main() {
   product = graph.product(rows)
   check_sum(graph, sum)
   check_product(graph, product)
+  check_few_groups(edit graph, rows, sum, product)
 
   var right_leaning_sum = Tag.zero(), right_leaning_product = Tag.one()
   for row in rows {
