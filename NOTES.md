@@ -9,6 +9,19 @@
   serves the other reading too.
 - **Does a source that's used twice count twice?** Yes. `a * a` pays for `a` twice, and `a + a` has
   two derivations, as computing with the values from the start would say.
+- **Should a tag from another graph be refused?** It's only refused if it's out of range. So if a
+  graph is copied and both grow, a tag from one gives wrong answers in the other, such as that a
+  result survives the withdrawal of its only source. A fingerprint of the expression in each tag
+  would catch nearly all of those, but would double a tag's size.
+- **Does "exactly what computing from the start gives" cover failures?** It's taken to cover values.
+  If several steps fail, any of their failures may be the one that's reported, and a step whose
+  result was multiplied by zero isn't run. Reporting the first would mean evaluating in the order
+  that the pipeline ran, which can hold the values of all of a sum's rows at once.
+- **Should a limit bound time and memory too?** `max_groups` only counts groups, and `count` and
+  `cheapest` have no limit. Their numbers grow with each squaring, so about 35 squarings of a sum
+  exhaust memory in `count`. A budget on each question would turn that into a failure.
+- **Does a graph have to outlive the program?** "Later" is taken to mean later in the same run.
+  There's no call to save, load or merge graphs and their tags.
 
 ## Rules that must always hold
 1. Evaluating a tag gives exactly what computing with those values from the start would have given.
@@ -36,4 +49,8 @@
 - Groups of the same size, and the labels in a set, come in no promised order.
 - `max_groups` may also refuse a result that has few groups, if a part has more or a product has to
   try more pairs.
-- In a formula, zero and one are `#zero` and `#one`.
+- A confidence that's too small for an F64 is 0, as for a product of 2,000 sources at 0.5 each, so 0
+  doesn't always mean that there's no derivation.
+- In a formula, zero and one are `#zero` and `#one`. A label is quoted, as in JSON, if it's empty,
+  begins with `#` or `"`, has a space at either end, or has `+`, `*`, a control character or
+  unbalanced parentheses.

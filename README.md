@@ -31,7 +31,8 @@ demo/main.stet asks more questions, with its own type of label and its own semir
 ## Calls
 A `Graph` holds the expressions of many results, and stores each common part once. A `Tag` is a
 small value to keep beside a row. **Use a tag only with the graph that made it.** In another graph
-it panics if it's out of range, and otherwise stands for something else.
+it panics if it's out of range, and otherwise stands for something else, with no warning. A copy of
+a graph is another graph: only the tags that were made before the copy belong to both.
 
 | To build | Call |
 |-|-|
@@ -62,15 +63,21 @@ sum or a product of a million sources, each takes about a second or less. For ma
 share parts, `survivors` and `evaluate_all` visit those parts once for all of them.
 
 - `indispensable` and `sufficient_groups` copy a shared part's sets for each use. On 10,000 rows that
-  share 10,000 sources, that takes a second or two.
+  share 10,000 sources, that takes a second or two, and on 40,000 of each, half a minute.
+- `sufficient_groups` finds the groups of every part, so a short answer can be slow. A million rows
+  that each have an optional detail, or the same backup, take two seconds. But a chain of
+  alternatives that carries two or more long groups is quadratic, and takes seconds for 10,000
+  stages. And `a + a * x` has one group, but is as much work as `x`.
 - Some answers are huge. A product of 100 pairs of alternatives has 2^100 groups, and squaring a tag
   doubles the digits of its count. There's no limit unless you pass `max_groups`, and then the call
-  fails with `TooManyGroups` and never returns a shorter list.
+  fails with `TooManyGroups` and never returns a shorter list. It limits the number of groups, and
+  not their length or the time.
 
 ## What's proved
 These hold for every call that returns an answer or fails.
 - `evaluate` and `evaluate_all` give what computing with those values from the start gives, if the
-  semiring's zero and one act as they should. They fail only if a step of that computation fails.
+  semiring's zero and one act as they should. They fail only if a step of that computation fails,
+  but needn't fail for a step whose result was multiplied by zero.
 - A tag stands for the sums and products that built it, whatever is added to the graph later.
 - No two tags of a graph stand for the same expression, and `source`, `plus` and `times` store at
   most the one part that they return.
@@ -81,18 +88,19 @@ These hold for every call that returns an answer or fails.
   result exactly when it contains a listed group.
 - `sufficient_groups` never lists more than `max_groups`. It fails only if that's given, and the
   result has more derivations than that.
-- `sources` lists just those that some derivation uses, once each, in the order the graph stores
-  them.
+- `sources` lists just those that some derivation uses, once each, in the order they were first
+  tagged.
 - A source is indispensable exactly when every derivation uses it.
 - The count is the number of derivations.
 - Some derivation has the cheapest `cost` and uses each source just as often as `uses` says, and
-  none costs less. `cheapest` fails exactly when that cost doesn't fit in an Int.
+  none costs less. It takes the first of two alternatives that cost the same. `cheapest` fails
+  exactly when that cost doesn't fit in an Int.
 - `confidence` is that of a real derivation, and none has more, or it's 0 if there's none. That's
   exact, with a derivation's confidences multiplied in the groups that the pipeline gave them.
 
-Given tags that are in range and enough memory, `survives`, `survivors`, `sources`, `indispensable`,
-`count`, `cheapest` and `confidence` end without a panic, and `sufficient_groups` doesn't panic. For
-`count`, that leaves out running out of stack while big numbers are multiplied.
+Given tags that are in range and enough memory, building a tag ends without a panic. So do
+`survives`, `survivors`, `sources`, `indispensable`, `sufficient_groups`, `count`, `cheapest` and
+`confidence`. For `count`, that leaves out running out of stack while big numbers are multiplied.
 
 Where the proofs stop:
 - All that's said of `cheapest` needs a `cost_of` that can't panic on any label. That `confidence`
@@ -105,14 +113,14 @@ Where the proofs stop:
 Generated pipelines are compared with a model that lists every derivation, and with one that writes
 each expression out in full. test/large.stet tries a million sources. Only those tests and examples
 cover:
-- `formula`, and that the first of two alternatives that cost the same is the cheapest;
-- that `sources` are stored, and so listed, in the order they were first tagged;
+- `formula`;
+- that `max_groups` stops the work early, and only refuses a result if a part has more groups or a
+  product has more pairs;
 - that a semiring is called once for each sum and product, and a function that values labels once
   for each source. Those calls are counted for `evaluate`, `evaluate_all`, `cheapest` and
   `confidence`;
 - that a call fails with the very failure that its step gave;
-- that building a tag, `evaluate`, `evaluate_all` and `formula` end without a panic, and that
-  `sufficient_groups` ends;
+- that `evaluate`, `evaluate_all` and `formula` end without a panic;
 - the time and memory that a question takes.
 
 ## What's checked on every call

@@ -19,7 +19,7 @@ part src/groups
 part src/formula
 
 // Stands for an expression in a Graph. It's only a position, so use it with the graph that made
-// it, and no other.
+// it, and no other. A copy of a graph only shares the tags that were made before the copy.
 pub type Tag { index: Size }
 
 pub Tag is Equal
