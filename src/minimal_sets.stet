@@ -66,11 +66,7 @@ fn index_for<Label: Key + Copy + Owned>(
 
   largest = sets.max_by(set => set.size)?.size else 0
   var index = SubsetIndex<Label>.new()
-  for done, subset in subsets {
-    invariant every other: Set<Label> {
-      if index.covers(other) { covers(subsets[..done], other) }
-    }
-
+  for subset in subsets {
     if subset.size <= largest { index.add(subset) }
   }
 

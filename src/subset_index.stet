@@ -74,8 +74,10 @@ pub fn SubsetIndex.has_subset_of(self, set: Set<Label>) -> Bool {
     invariant every at in reached { at < @nodes.size and @nodes[at].is_within(set) }
     invariant every at in reached[..visited] { @nodes[at].is_explored(set, reached) }
 
-    // Only a node's parent reaches it, so no node is reached twice.
+    // Only a node's parent reaches it.
     invariant every at in reached { at == root or reached[..visited].has(@nodes[at].parent) }
+
+    // So no node is reached twice, and the search ends.
     invariant reached.all_distinct(at => at)
     decreases @nodes.size - visited
 
@@ -122,8 +124,6 @@ fn Node.push_children_in(self, set: Set<Label>, edit reached: List<Size>) {
       invariant every each, child in @children {
         reached.has(child) == (set.has(each) and not _rest.has(each))
       }
-
-      invariant reached.all_distinct(at => at)
 
       if @children.get(label) is some(child) { reached.push(child) }
     }
