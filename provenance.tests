@@ -1,5 +1,3 @@
-import arrays
-
 // The most values that evaluating the tag holds at once.
 fn Graph.most_values_held(self, tag: Tag) -> Int {
   var uses = @count_uses([tag]), held = Map<Tag, Bool>(), most = 0
@@ -66,7 +64,7 @@ fn outputs_of(edit graph: Graph<Int>, stage: Stage, count: Int) -> List<Tag> {
       tags.push(join(edit graph, step.is_product, pick(tags, step.left), pick(tags, step.right)))
     }
 
-    carried = arrays.map(stage.carried, back => pick(tags, back))
+    carried = [pick(tags, stage.carried[0]), pick(tags, stage.carried[1])]
     outputs.push(pick(tags, stage.output))
   }
 
