@@ -1,30 +1,10 @@
 # Notes
 
 ## Open questions about the spec
-- **What is confidence?** It's taken to be that of the most confident derivation: `times` multiplies
-  and `plus` keeps the larger. The chance that *some* derivation holds is another number, which isn't
-  offered, because no arithmetic on tags "from the start" gives it.
-- **Does "smallest" mean fewest sources?** It's taken to mean that a group has no source to spare,
-  as the spec's last sentence suggests. Groups are listed with the fewest sources first, which
-  serves the other reading too.
-- **Does a source that's used twice count twice?** Yes. `a * a` pays for `a` twice, and `a + a` has
-  two derivations, as computing with the values from the start would say.
-- **Should a tag from another graph be refused?** It's only refused if it's out of range. So if a
-  graph is copied and both grow, a tag from one gives wrong answers in the other, such as that a
-  result survives the withdrawal of its only source. A fingerprint of the expression in each tag
-  would catch nearly all of those, but would double a tag's size.
-- **Does "exactly what computing from the start gives" cover failures?** It's taken to cover values.
-  If several steps fail, any of their failures may be the one that's reported, and a step whose
-  result was multiplied by zero isn't run. Reporting the first would mean evaluating in the order
-  that the pipeline ran, which can hold the values of all of a sum's rows at once.
-- **Should a limit bound time and memory too?** `max_groups` only counts groups, and `count` and
-  `cheapest` have no limit. Their numbers grow with each squaring, so about 35 squarings of a sum
-  exhaust memory in `count`. A budget on each question would turn that into a failure.
-- **Does a graph have to outlive the program?** "Later" is taken to mean later in the same run.
-  There's no call to save, load or merge graphs and their tags.
+None.
 
 ## Rules that must always hold
-1. Evaluating a tag gives exactly what computing with those values from the start would have given.
+1. Evaluating a tag gives exactly the value that computing from the start would have given.
 2. A tag keeps its meaning, whatever is added to the graph later.
 3. A result survives a withdrawal exactly when some derivation avoids every withdrawn source.
 4. No listed sufficient group contains another, each is enough for the result, and none is missing.
@@ -38,6 +18,12 @@
    that has no more derivations than that.
 
 ## Other rules
+- Confidence is the best derivation's, and not the chance that some derivation holds.
+- A group is "smallest" if it has no source to spare. Those with the fewest sources are listed first.
+- A source that's used twice counts twice: `a * a` pays for `a` twice, and `a + a` has two
+  derivations.
+- If several steps of an evaluation fail, any of them may be the one that's reported. A step whose
+  result was multiplied by zero needn't run.
 - Equal labels are one source, and withdrawing a label that was never tagged does nothing.
 - Asking about a withdrawal doesn't change the graph, and a graph never shrinks.
 - Tags are equal if they were built the same way, apart from steps with zero and one. So `a * b` and

@@ -72,6 +72,8 @@ share parts, `survivors` and `evaluate_all` visit those parts once for all of th
   doubles the digits of its count. There's no limit unless you pass `max_groups`, and then the call
   fails with `TooManyGroups` and never returns a shorter list. It limits the number of groups, and
   not their length or the time.
+- No call has a budget for time or memory. About 35 squarings of a sum exhaust memory in `count`.
+- A graph and its tags last for one run. There's no call to save, load or merge them.
 
 ## What's proved
 These hold for every call that returns an answer or fails.
