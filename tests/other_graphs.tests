@@ -2,6 +2,8 @@
 
 import provenance { Graph, Tag }
 import ./calls { Call, failed_check, make_call }
+import ./pipelines { Source, Step, apply }
+import ./written { Written, written_step }
 
 fn expect_refused<Label: Key + Copy + Owned + Shown>(graph: Graph<Label>, tags: [Tag], call: Call) {
   for tag in tags {
@@ -83,4 +85,77 @@ test "a copy's product is refused if it only differs in a label of the caller's 
   x = original.source(Row { file: "orders", line: 2 })
   y = copied.source(Row { file: "orders", line: 3 })
   expect_products_refused(a, original, x, copied, y)
+}
+
+// A graph, with the tags that it has made and what each stood for then.
+data History {
+  graph: Graph<Source> = Graph<Source>.new(),
+  tags: List<Tag> = [Tag.zero(), Tag.one()],
+  written: List<Written> = [Written { text: "0" }, Written { text: "1" }],
+}
+
+// A text can double at each step, so this leaves out a step whose text would be too long.
+fn History.after(take self, steps: [Step]) -> History {
+  for step in steps {
+    next = written_step(@written, step)
+    if next.text.size > 1000 { continue }
+    @tags.push(apply(edit @graph, @tags, step))
+    @written.push(next)
+  }
+
+  self
+}
+
+fn expect_no_tag_misread(maker: History, reader: History) {
+  for i, tag in maker.tags {
+    expect maker.graph.has(tag)
+    expect reader.graph.has(tag) == reader.tags.has(tag)
+    for j, other in reader.tags {
+      if other == tag { expect reader.written[j].text == maker.written[i].text }
+    }
+  }
+}
+
+// With no steps before the copy, the two graphs are unrelated. The same steps at the end of both
+// make parts that look alike, and only differ far down.
+test "a graph only accepts a tag as the expression that it was made for" (
+  before_copy: List<Step>,
+  in_original: List<Step>,
+  in_copy: List<Step>,
+  in_both: List<Step>,
+) {
+  shared = History {}.after(before_copy)
+  original = shared.after(in_original + in_both)
+  copied = shared.after(in_copy + in_both)
+  expect_no_tag_misread(original, copied)
+  expect_no_tag_misread(copied, original)
+  expect shared.tags.all(tag => original.graph.has(tag) and copied.graph.has(tag))
+}
+
+// Labels of many shapes. They have so few values that two often differ in just one place.
+type Small = Int where -1 <= it <= 1
+type Word = Text where it == "" or it == "a" or it == "aa"
+
+type Shaped =
+  | nothing
+  | number(Small)
+  | other_number(Small)
+  | words(Word, Word)
+  | tuple((Bool, Small?))
+  | array([Small; 2])
+  | lists(List<List<Small>>)
+  | row(Row)
+  | nested(Shaped)
+
+test "the first sources of two graphs only have the same tag if their labels are equal" (
+  labels: List<Shaped>,
+) {
+  tags = labels.map(label => {
+    var graph = Graph<Shaped>.new()
+    graph.source(label)
+  })
+
+  for i, tag in tags {
+    for j, other in tags { expect tag != other or labels[i] == labels[j] }
+  }
 }
