@@ -20,25 +20,29 @@ part src/formula
 
 // Stands for an expression in a Graph. It's only a position, so use it with the graph that made
 // it, and no other. A copy of a graph only shares the tags that were made before the copy.
-pub type Tag { index: Size }
+pub type Tag { part: Part }
 
 pub Tag is Equal
 
 // The tag of a result that has no derivation. It belongs to every graph.
-pub fn Tag.zero() -> Tag { Tag { index: 0 } }
+pub fn Tag.zero() -> Tag { Tag { part: Part { index: 0 } } }
 
 // The tag of a result that needs no source. It belongs to every graph.
-pub fn Tag.one() -> Tag { Tag { index: 1 } }
+pub fn Tag.one() -> Tag { Tag { part: Part { index: 1 } } }
+
+// A node's position in its graph. Only a caller's tags have to be checked, so nodes and the tables
+// of an evaluation hold just this.
+data Part { index: Size }
 
 type Node<Label: Key + Copy + Owned> =
   | zero
   | one
   | source(Label)
-  | sum(Tag, Tag)
-  | product(Tag, Tag)
+  | sum(Part, Part)
+  | product(Part, Part)
 
-// Holds the expressions of many results, with each common part stored once. A tag is a position in
-// the set of nodes, so the same set finds a node by its tag and a tag by its node.
+// Holds the expressions of many results, with each common part stored once. A part is a position
+// in the set of nodes, so the same set finds a node by its part and a part by its node.
 pub type Graph<Label: Key + Copy + Owned> { nodes: Set<Node<Label>> }
   claim @nodes.size >= 2 and @nodes.key_at(0) is :zero and @nodes.key_at(1) is :one
   claim every index in 0..@nodes.size { has_valid_operands(@nodes.key_at(index), index) }
@@ -87,7 +91,7 @@ pub fn Graph.plus(edit self, a: Tag, b: Tag) -> Tag {
 
   // Operands are never reordered or regrouped, here or in `times`. That would share a little more,
   // but would change how floats round and how a caller's semiring breaks ties.
-  @intern(:sum(a, b))
+  @intern(:sum(a.part, b.part))
 }
 
 // Returns the tag of a result that uses a and b together.
@@ -102,7 +106,7 @@ pub fn Graph.times(edit self, a: Tag, b: Tag) -> Tag {
   if a == Tag.zero() or b == Tag.zero() { return Tag.zero() }
   if a == Tag.one() { return b }
   if b == Tag.one() { return a }
-  @intern(:product(a, b))
+  @intern(:product(a.part, b.part))
 }
 
 // Adds the tags from left to right. The sum of no tags is zero.
@@ -142,16 +146,16 @@ pub fn Graph.product(edit self, tags: [Tag]) -> Tag {
 }
 
 // Every tag that this graph made passes this test, but so may one from another graph.
-pub fn Graph.has(self, tag: Tag) -> Bool { tag.index < @nodes.size }
+pub fn Graph.has(self, tag: Tag) -> Bool { tag.part.index < @nodes.size }
 
 // Returns the node's tag, and stores the node if it's new.
 fn Graph.intern(edit self, take node: Node<Label>) -> Tag {
   proved require has_valid_operands(node, @nodes.size)
-  claim @has(result) and @nodes.key_at(result.index) == old node
+  claim @has(result) and @nodes.key_at(result.part.index) == old node
   claim @extends(old self) by { appending_extends(old self, self) }
   claim @stores_only(result, old self)
 
-  if @nodes.position(node) is some(index) { return Tag { index } }
+  if @nodes.position(node) is some(index) { return Tag { part: Part { index } } }
   @nodes.put(node)
-  Tag { index: @nodes.size - 1 }
+  Tag { part: Part { index: @nodes.size - 1 } }
 }

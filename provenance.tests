@@ -1,7 +1,7 @@
 // The most values that evaluating the tag holds at once.
 fn Graph.most_values_held(self, tag: Tag) -> Int {
-  var uses = @count_uses([tag]), held = Map<Tag, Bool>(), most = 0
-  for part in @evaluation_order([tag], uses) {
+  var uses = @count_uses([tag.part]), held = Map<Part, Bool>(), most = 0
+  for part in @evaluation_order([tag.part], uses) {
     if @nodes.key_at(part.index) is :sum(a, b) | :product(a, b) {
       _ = use_value(edit held, edit uses, a)
       _ = use_value(edit held, edit uses, b)

@@ -8,21 +8,21 @@ import big { Nat }
 // all that use it, so it's visited once even if the derivation uses it many times.
 fn Graph.cheapest_uses(
   self,
-  tag: Tag,
-  parts: [Tag],
-  costs: Map<Tag, Cost>,
+  whole: Part,
+  parts: [Part],
+  costs: Map<Part, Cost>,
   _cost_of: readonly fn(Label) -> Int,
 ) -> Map<Label, Nat> {
-  proved require @has(tag) and are_in_order(parts)
-  proved require every part: Tag { parts.has(part) == @contains(tag, part) }
+  proved require @has_part(whole) and are_in_order(parts)
+  proved require every part: Part { parts.has(part) == @contains(whole, part) }
   proved require every part, cost in costs {
-    cost.amount() == @expression(part).least_cost(_cost_of)
+    cost.amount() == @expression_of(part).least_cost(_cost_of)
   }
 
-  claim @expression(tag).cheapest_derivation(_cost_of).is_tallied_by(result)
+  claim @expression_of(whole).cheapest_derivation(_cost_of).is_tallied_by(result)
 
-  var pending = Map<Tag, Nat>(), sources = List<(Label, Nat)>()
-  pending[tag] = Nat.from_u64(1)
+  var pending = Map<Part, Nat>(), sources = List<(Label, Nat)>()
+  pending[whole] = Nat.from_u64(1)
   for at, part in reverse parts {
     invariant every each, uses in pending { parts[..at].has(each) and uses.value() > 0 }
     invariant sources.all_distinct(source => source.0)
@@ -34,13 +34,13 @@ fn Graph.cheapest_uses(
 
     // Each use of a source has been found, or is inside a pending part.
     invariant every label: Label {
-      @cheapest_count(tag, label, _cost_of)
+      @cheapest_count(whole, label, _cost_of)
         == found_count(sources, label) + @pending_count(pending, label, _cost_of)
     }
 
     spec before = pending
     uses = pending.swap_remove(part) else continue
-    proof contains_operands(self, tag, part)
+    proof contains_operands(self, whole, part)
     prove every label: Label {
       @pending_count(before, label, _cost_of)
         == @pending_count(pending, label, _cost_of)
@@ -91,7 +91,7 @@ fn tally<Label: Key + Copy + Owned>(take sources: List<(Label, Nat)>) -> Map<Lab
   Map.of_pairs(sources)
 }
 
-fn add_uses(edit pending: Map<Tag, Nat>, part: Tag, uses: Nat) {
+fn add_uses(edit pending: Map<Part, Nat>, part: Part, uses: Nat) {
   claim were_added(old pending, pending, part, uses)
 
   edit total = pending.get_or_insert(part, Nat.zero())
@@ -134,13 +134,13 @@ spec fn Expression.is_cheaper_than(
 }
 
 // How many times the part's cheapest derivation uses the source.
-spec fn Graph.cheapest_count(self, part: Tag, label: Label, cost_of: fn(Label) -> Int) -> Int {
-  @expression(part).cheapest_derivation(cost_of).sources.count_of(label)
+spec fn Graph.cheapest_count(self, part: Part, label: Label, cost_of: fn(Label) -> Int) -> Int {
+  @expression_of(part).cheapest_derivation(cost_of).sources.count_of(label)
 }
 
 spec fn Graph.pending_count(
   self,
-  pending: Map<Tag, Nat>,
+  pending: Map<Part, Nat>,
   label: Label,
   cost_of: fn(Label) -> Int,
 ) -> Int {
@@ -188,7 +188,7 @@ proof fn every_pair_is_joined<Label: Key + Copy + Owned>(
   }
 }
 
-spec fn were_added(before: Map<Tag, Nat>, after: Map<Tag, Nat>, part: Tag, uses: Nat) -> Bool {
+spec fn were_added(before: Map<Part, Nat>, after: Map<Part, Nat>, part: Part, uses: Nat) -> Bool {
   total = after.get(part) else return false
   total.value()
       == (if before.get(part) is some(earlier) { earlier.value() } else { 0 }) + uses.value()
@@ -197,9 +197,9 @@ spec fn were_added(before: Map<Tag, Nat>, after: Map<Tag, Nat>, part: Tag, uses:
 
 proof fn adding_uses<Label: Key + Copy + Owned>(
   graph: Graph<Label>,
-  before: Map<Tag, Nat>,
-  after: Map<Tag, Nat>,
-  part: Tag,
+  before: Map<Part, Nat>,
+  after: Map<Part, Nat>,
+  part: Part,
   uses: Nat,
   cost_of: fn(Label) -> Int,
 ) {
@@ -218,13 +218,13 @@ proof fn adding_uses<Label: Key + Copy + Owned>(
 
 proof fn a_product_uses_both<Label: Key + Copy + Owned>(
   graph: Graph<Label>,
-  product: Tag,
-  a: Tag,
-  b: Tag,
+  product: Part,
+  a: Part,
+  b: Part,
   uses: Nat,
   cost_of: fn(Label) -> Int,
 ) {
-  require graph.has(product), graph.nodes.key_at(product.index) == :product(a, b)
+  require graph.has_part(product), graph.nodes.key_at(product.index) == :product(a, b)
   claim every label: Label {
     uses.value() * graph.cheapest_count(product, label, cost_of)
       == uses.value() * graph.cheapest_count(a, label, cost_of)

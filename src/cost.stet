@@ -41,11 +41,11 @@ pub fn Graph.cheapest(self, tag: Tag, cost_of: readonly fn(Label) -> Int) -> Che
   proof least_cost_is_least(@expression(tag), cost_of)
   proof cheapest_derivation_is_real(@expression(tag), cost_of)
 
-  parts = @parts_of(tag)
+  parts = @parts_of(tag.part)
   costs = @least_costs(parts, cost_of, label => :reachable(Integer.from_int(cost_of(label))))
-  :reachable(total) = costs[tag] else return none
+  :reachable(total) = costs[tag.part] else return none
   cost = total.to_int() else fail CostOverflow {}
-  Cheapest { cost, uses: @cheapest_uses(tag, parts, costs, cost_of) }
+  Cheapest { cost, uses: @cheapest_uses(tag.part, parts, costs, cost_of) }
 }
 
 // Costs are exact, so that an alternative too dear for an Int doesn't spoil a cheap one.
@@ -78,17 +78,19 @@ Costing is Semiring {
 
 fn Graph.least_costs(
   self,
-  parts: [Tag],
+  parts: [Part],
   _cost_of: readonly fn(Label) -> Int,
   exact_cost_of: readonly fn(Label) -> Cost,
-) -> Map<Tag, Cost> {
-  proved require every part in parts { @has(part) }
+) -> Map<Part, Cost> {
+  proved require every part in parts { @has_part(part) }
   proved require every label: Label {
     if try_source(label, exact_cost_of) is some(cost) { cost.amount() == _cost_of(label) }
   }
 
-  claim every part, cost in result { cost.amount() == @expression(part).least_cost(_cost_of) } by {
-    costing_is_right(@expression(part), _cost_of, exact_cost_of)
+  claim every part, cost in result {
+    cost.amount() == @expression_of(part).least_cost(_cost_of)
+  } by {
+    costing_is_right(@expression_of(part), _cost_of, exact_cost_of)
   }
 
   @values(parts, Costing {}, exact_cost_of)

@@ -30,8 +30,8 @@ pub fn Graph.evaluate<Label: Key + Copy + Owned, S: Semiring, E>(
 
   claim if fails { @expression(tag).has_failing_step(semiring, value_of) }
 
-  var values = @values([tag], semiring, value_of)
-  values.swap_remove(tag) else panic("a result's value is kept")
+  var values = @values([tag.part], semiring, value_of)
+  values.swap_remove(tag.part) else panic("a result's value is kept")
 }
 
 // Evaluates several tags, and returns their values in the same order. A part that they share is
@@ -54,40 +54,40 @@ pub fn Graph.evaluate_all<Label: Key + Copy + Owned, S: Semiring, E>(
     any tag in tags { @expression(tag).has_failing_step(semiring, value_of) }
   }
 
-  values = @values(tags, semiring, value_of)
-  tags.map(tag => values[tag])
+  values = @values(tags.map(tag => tag.part), semiring, value_of)
+  tags.map(tag => values[tag.part])
 }
 
 // Returns the value of each of the results.
 fn Graph.values<Label: Key + Copy + Owned, S: Semiring, E>(
   self,
-  results: [Tag],
+  results: [Part],
   semiring: S,
   value_of: fn(Label) -> S.Value fails E,
-) -> Map<Tag, S.Value> fails S.Failure | E {
-  proved require every tag in results { @has(tag) }
+) -> Map<Part, S.Value> fails S.Failure | E {
+  proved require every whole in results { @has_part(whole) }
   claim if succeeds {
-    every tag, value in result {
-      identical(some(value), @expression(tag).computed(semiring, value_of))
+    every each, value in result {
+      identical(some(value), @expression_of(each).computed(semiring, value_of))
     }
   }
 
   claim if succeeds {
-    every tag in results { result.has(tag) }
+    every whole in results { result.has(whole) }
   }
 
   claim if fails {
-    any tag in results { @expression(tag).has_failing_step(semiring, value_of) }
+    any whole in results { @expression_of(whole).has_failing_step(semiring, value_of) }
   }
 
-  var uses = @count_uses(results), values = Map<Tag, S.Value>()
+  var uses = @count_uses(results), values = Map<Part, S.Value>()
   order = @evaluation_order(results, uses)
-  prove every tag in results { order.has(tag) and results.count_of(tag) > 0 } by {
+  prove every whole in results { order.has(whole) and results.count_of(whole) > 0 } by {
     results_are_scheduled(self, order, results)
   }
 
   for done, part in order {
-    invariant every each: Tag {
+    invariant every each: Part {
       uses_of(uses, each) == results.count_of(each) + @uses_by(order[done..], each)
     }
 
@@ -96,8 +96,8 @@ fn Graph.values<Label: Key + Copy + Owned, S: Semiring, E>(
       if uses_of(uses, each) > 0 { values.has(each) }
     }
 
-    invariant every tag, value in values {
-      identical(some(value), @expression(tag).computed(semiring, value_of))
+    invariant every each, value in values {
+      identical(some(value), @expression_of(each).computed(semiring, value_of))
     }
 
     proof taking_the_next(self, results, order, done)
@@ -111,13 +111,13 @@ fn Graph.values<Label: Key + Copy + Owned, S: Semiring, E>(
 // Returns one part's value, and spends one use of each of its operands.
 fn Graph.evaluate_part<Label: Key + Copy + Owned, S: Semiring, E>(
   self,
-  part: Tag,
-  edit values: Map<Tag, S.Value>,
-  edit uses: Map<Tag, Int>,
+  part: Part,
+  edit values: Map<Part, S.Value>,
+  edit uses: Map<Part, Int>,
   semiring: S,
   value_of: fn(Label) -> S.Value fails E,
 ) -> S.Value fails S.Failure | E {
-  proved require @has(part)
+  proved require @has_part(part)
   proved require if @nodes.key_at(part.index) is :sum(a, b) | :product(a, b) {
     values.has(a)
       and uses_of(uses, a) >= @operand_count(part, a)
@@ -125,17 +125,17 @@ fn Graph.evaluate_part<Label: Key + Copy + Owned, S: Semiring, E>(
       and uses_of(uses, b) >= @operand_count(part, b)
   }
 
-  proved require every tag, value in values {
-    identical(some(value), @expression(tag).computed(semiring, value_of))
+  proved require every each, value in values {
+    identical(some(value), @expression_of(each).computed(semiring, value_of))
   }
 
   claim if succeeds {
-    identical(some(result), @expression(part).computed(semiring, value_of))
+    identical(some(result), @expression_of(part).computed(semiring, value_of))
   }
 
-  claim if fails { @expression(part).has_failing_step(semiring, value_of) }
+  claim if fails { @expression_of(part).has_failing_step(semiring, value_of) }
 
-  claim every each: Tag {
+  claim every each: Part {
     uses_of(uses, each) == uses_of(old uses, each) - @operand_count(part, each)
   }
 
@@ -158,27 +158,27 @@ fn Graph.evaluate_part<Label: Key + Copy + Owned, S: Semiring, E>(
 
 // Finds every part of the results, and counts its uses as an operand or as a result. This is a loop
 // and not a recursion, since a sum of a million rows is a million levels deep.
-fn Graph.count_uses(self, results: [Tag]) -> Map<Tag, Int> {
-  proved require every tag in results { @has(tag) }
-  claim every part: Tag { result.has(part) == @is_needed(part, results) }
+fn Graph.count_uses(self, results: [Part]) -> Map<Part, Int> {
+  proved require every whole in results { @has_part(whole) }
+  claim every part: Part { result.has(part) == @is_needed(part, results) }
   claim @are_use_counts(result, results, keys_of(result))
   claim never panics
   claim terminates
 
-  var uses = Map<Tag, Int>()
-  for done, tag in results {
-    invariant every part: Tag { uses.has(part) == results[..done].has(part) }
-    invariant every part: Tag { uses_of(uses, part) == results[..done].count_of(part) }
+  var uses = Map<Part, Int>()
+  for done, whole in results {
+    invariant every part: Part { uses.has(part) == results[..done].has(part) }
+    invariant every part: Part { uses_of(uses, part) == results[..done].count_of(part) }
     invariant every _, count in uses { 0 < count <= done }
 
-    uses.increment(tag)
+    uses.increment(whole)
   }
 
   // The map keeps its keys in the order they were added, so it's also the queue of parts to visit.
   var visited = 0
   while visited < uses.size {
     invariant 0 <= visited <= uses.size
-    invariant every tag in results { uses.has(tag) }
+    invariant every whole in results { uses.has(whole) }
     invariant every part, _ in uses { @is_needed(part, results) }
     invariant every at in 0..visited { @has_operands_in(uses.key_at(at), uses) }
     invariant every _, count in uses { 0 < count <= results.size + 2 * visited }
@@ -206,7 +206,7 @@ fn Graph.count_uses(self, results: [Tag]) -> Map<Tag, Int> {
   }
 
   prove every whole in results {
-    every part: Tag {
+    every part: Part {
       if @contains(whole, part) { uses.has(part) }
     }
   } by {
@@ -218,8 +218,8 @@ fn Graph.count_uses(self, results: [Tag]) -> Map<Tag, Int> {
 
 // Puts each part after its operands, and as near to its first use as it can, so that few values are
 // held at once. In the order they were made, a sum would hold the values of all its rows.
-fn Graph.evaluation_order(self, results: [Tag], take uses: Map<Tag, Int>) -> List<Tag> {
-  proved require every part: Tag { uses.has(part) == @is_needed(part, results) }
+fn Graph.evaluation_order(self, results: [Part], take uses: Map<Part, Int>) -> List<Part> {
+  proved require every part: Part { uses.has(part) == @is_needed(part, results) }
   proved require @are_use_counts(uses, results, keys_of(uses))
   claim @is_schedule(result, results)
   claim @are_use_counts(old uses, results, result)
@@ -229,31 +229,31 @@ fn Graph.evaluation_order(self, results: [Tag], take uses: Map<Tag, Int>) -> Lis
   work = @work_per_use(uses)
 
   // The order is built from its end, and a part is ready once all its uses have been placed.
-  var order = List<Tag>(), ready = List<Tag>()
+  var order = List<Part>(), ready = List<Part>()
   spec counts = uses
   spec var unplaced = keys_of(uses)
-  for done, tag in results {
-    invariant every each: Tag { uses.has(each) == counts.has(each) }
-    invariant every each: Tag {
+  for done, whole in results {
+    invariant every each: Part { uses.has(each) == counts.has(each) }
+    invariant every each: Part {
       uses_of(uses, each) == uses_of(counts, each) - results[..done].count_of(each)
     }
 
     invariant are_ready([], ready, uses)
 
-    prove results[..done].count_of(tag) < results.count_of(tag)
-    place_use(edit uses, edit ready, tag)
+    prove results[..done].count_of(whole) < results.count_of(whole)
+    place_use(edit uses, edit ready, whole)
   }
 
   proof keys_are_distinct(counts)
   while ready.pop() is some(part) {
-    invariant every each: Tag { uses.has(each) == counts.has(each) }
-    invariant every each: Tag {
+    invariant every each: Part { uses.has(each) == counts.has(each) }
+    invariant every each: Part {
       unplaced.count_of(each) + order.count_of(each) == Int(counts.has(each))
     }
 
     // The uses that are left are those of the parts that are still to be placed.
-    invariant every each: Tag { uses_of(uses, each) == @uses_by(unplaced, each) }
-    invariant every each: Tag {
+    invariant every each: Part { uses_of(uses, each) == @uses_by(unplaced, each) }
+    invariant every each: Part {
       uses_of(counts, each) == results.count_of(each) + @uses_by(order, each) + uses_of(uses, each)
     }
 
@@ -289,13 +289,13 @@ fn Graph.evaluation_order(self, results: [Tag], take uses: Map<Tag, Int>) -> Lis
 
 // Estimates how many parts are evaluated for the sake of one use of each part. A shared part's work
 // is split among its uses, so a running product doesn't outweigh the sum that collects its stages.
-fn Graph.work_per_use(self, uses: Map<Tag, Int>) -> Map<Tag, F64> {
-  proved require every part, _ in uses { @has(part) and @has_operands_in(part, uses) }
-  claim every part: Tag { result.has(part) == uses.has(part) }
+fn Graph.work_per_use(self, uses: Map<Part, Int>) -> Map<Part, F64> {
+  proved require every part, _ in uses { @has_part(part) and @has_operands_in(part, uses) }
+  claim every part: Part { result.has(part) == uses.has(part) }
   claim never panics
   claim terminates
 
-  var work = Map<Tag, F64>()
+  var work = Map<Part, F64>()
   for part in operands_first(uses.keys()) {
     on_operands = if @nodes.key_at(part.index) is :sum(a, b) | :product(a, b) {
       work[a] + work[b]
@@ -309,41 +309,41 @@ fn Graph.work_per_use(self, uses: Map<Tag, Int>) -> Map<Tag, F64> {
   work
 }
 
-fn place_use(edit uses: Map<Tag, Int>, edit ready: List<Tag>, part: Tag) {
+fn place_use(edit uses: Map<Part, Int>, edit ready: List<Part>, part: Part) {
   edit remaining = uses[part]
   remaining -= 1
   if remaining == 0 { ready.push(part) }
 }
 
 // Puts parts in the order they were made, so that each comes after its operands.
-fn operands_first(take parts: List<Tag>) -> List<Tag> {
+fn operands_first(take parts: List<Part>) -> List<Part> {
   proved require parts.all_distinct(part => part)
-  claim every part: Tag { result.has(part) == (old parts).has(part) }
+  claim every part: Part { result.has(part) == (old parts).has(part) }
   claim are_in_order(result)
 
   parts.sort_by_int(part => part.index)
   parts
 }
 
-// Returns each part of the tag once, in the order they were made.
-fn Graph.parts_of(self, tag: Tag) -> List<Tag> {
-  proved require @has(tag)
-  claim every part: Tag { result.has(part) == @contains(tag, part) }
+// Returns each part of the whole once, in the order they were made.
+fn Graph.parts_of(self, whole: Part) -> List<Part> {
+  proved require @has_part(whole)
+  claim every part: Part { result.has(part) == @contains(whole, part) }
   claim are_in_order(result)
 
-  operands_first(@count_uses([tag]).keys())
+  operands_first(@count_uses([whole]).keys())
 }
 
 // Returns an operand's value. Its last use gets the value itself and not a copy, so that a long sum
 // or product can grow one set in place, and the values that are done with take no memory.
 fn use_value<Value: Owned + Copy>(
-  edit values: Map<Tag, Value>,
-  edit uses: Map<Tag, Int>,
-  operand: Tag,
+  edit values: Map<Part, Value>,
+  edit uses: Map<Part, Int>,
+  operand: Part,
 ) -> Value {
   proved require uses_of(uses, operand) > 0 and values.has(operand)
   claim identical(some(result), (old values).get(operand))
-  claim every each: Tag {
+  claim every each: Part {
     uses_of(uses, each) == uses_of(old uses, each) - Int(each == operand)
   }
 

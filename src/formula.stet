@@ -11,8 +11,8 @@ import json
 pub fn Graph.formula<Label: Key + Copy + Owned + Shown>(self, tag: Tag) -> Text {
   require @has(tag)
 
-  uses = @count_uses([tag])
-  var names = Map<Tag, Text>()
+  uses = @count_uses([tag.part])
+  var names = Map<Part, Text>()
   for part in operands_first(uses.keys()) {
     if uses[part] > 1 and @nodes.key_at(part.index) is :sum(_, _) | :product(_, _) {
       names[part] = "#{names.size + 1}"
@@ -20,7 +20,7 @@ pub fn Graph.formula<Label: Key + Copy + Owned + Shown>(self, tag: Tag) -> Text 
   }
 
   var text = ""
-  @write_part(tag, names, edit text)
+  @write_part(tag.part, names, edit text)
   for part, name in names {
     text.add("\n{name} = ")
     @write_part(part, names, edit text)
@@ -30,13 +30,13 @@ pub fn Graph.formula<Label: Key + Copy + Owned + Shown>(self, tag: Tag) -> Text 
 }
 
 // What's left to write. It's kept on a stack, since an expression may be too deep for a recursion.
-type Piece = term(Tag) | factor(Tag) | symbol(Str)
+type Piece = term(Part) | factor(Part) | symbol(Str)
 
 // Writes one part in full, and the named parts inside it by their names.
 fn Graph.write_part<Label: Key + Copy + Owned + Shown>(
   self,
-  whole: Tag,
-  names: Map<Tag, Text>,
+  whole: Part,
+  names: Map<Part, Text>,
   edit text: Text,
 ) {
   var pending: List<Piece> = [:term(whole)]

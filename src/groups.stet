@@ -82,7 +82,7 @@ fn Graph.family_by(
     is_over(@derivations(tag).size, grouping.max_groups)
   }
 
-  proof groups_are_no_more_than_derivations(self, tag, grouping, family_of)
+  proof groups_are_no_more_than_derivations(self, tag.part, grouping, family_of)
   proof grouping_is_right(@expression(tag), grouping, family_of)
   @evaluate(tag, grouping, family_of)
 }
@@ -121,7 +121,7 @@ proof fn grouping_is_right<Label: Key + Copy + Owned>(
 
 proof fn groups_are_no_more_than_derivations<Label: Key + Copy + Owned>(
   graph: Graph<Label>,
-  tag: Tag,
+  part: Part,
   grouping: Grouping<Label>,
   family_of: fn(Label) -> Family<Label>,
 ) {
@@ -129,25 +129,25 @@ proof fn groups_are_no_more_than_derivations<Label: Key + Copy + Owned>(
     if try_source(label, family_of) is some(family) { family.size() <= 1 }
   }
 
-  decreases tag.index
-  claim if graph.expression(tag).computed(grouping, family_of) is some(family) {
-    family.size() <= graph.derivations(tag).size
+  decreases part.index
+  claim if graph.expression_of(part).computed(grouping, family_of) is some(family) {
+    family.size() <= graph.derivations_of(part).size
   }
 
-  claim if graph.expression(tag).has_failing_step(grouping, family_of) {
-    is_over(graph.derivations(tag).size, grouping.max_groups)
+  claim if graph.expression_of(part).has_failing_step(grouping, family_of) {
+    is_over(graph.derivations_of(part).size, grouping.max_groups)
   }
 
-  if graph.has(tag) and graph.nodes.key_at(tag.index) is :sum(a, b) | :product(a, b) {
+  if graph.has_part(part) and graph.nodes.key_at(part.index) is :sum(a, b) | :product(a, b) {
     groups_are_no_more_than_derivations(graph, a, grouping, family_of)
     groups_are_no_more_than_derivations(graph, b, grouping, family_of)
     has_a_derivation(graph, a)
     has_a_derivation(graph, b)
-    spec firsts = graph.derivations(a).size
-    spec seconds = graph.derivations(b).size
+    spec firsts = graph.derivations_of(a).size
+    spec seconds = graph.derivations_of(b).size
     prove firsts <= firsts * seconds and seconds <= firsts * seconds
-    if graph.expression(a).computed(grouping, family_of) is some(left)
-        and graph.expression(b).computed(grouping, family_of) is some(right) {
+    if graph.expression_of(a).computed(grouping, family_of) is some(left)
+        and graph.expression_of(b).computed(grouping, family_of) is some(right) {
       prove max(left.size(), 1) * max(right.size(), 1) <= firsts * seconds
     }
   }

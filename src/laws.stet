@@ -12,13 +12,20 @@ pub proof fn zero_and_one_are_in_every_graph<Label: Key + Copy + Owned>(graph: G
 // No two tags stand for the same expression.
 pub proof fn a_part_is_stored_once<Label: Key + Copy + Owned>(graph: Graph<Label>, a: Tag, b: Tag) {
   require graph.has(a), graph.has(b)
-  decreases a.index
   claim (graph.expression(a) == graph.expression(b)) == (a == b)
+
+  parts_differ(graph, a.part, b.part)
+}
+
+proof fn parts_differ<Label: Key + Copy + Owned>(graph: Graph<Label>, a: Part, b: Part) {
+  require graph.has_part(a), graph.has_part(b)
+  decreases a.index
+  claim (graph.expression_of(a) == graph.expression_of(b)) == (a == b)
 
   if graph.nodes.key_at(a.index) is :sum(a_left, a_right) | :product(a_left, a_right)
       and graph.nodes.key_at(b.index) is :sum(b_left, b_right) | :product(b_left, b_right) {
-    a_part_is_stored_once(graph, a_left, b_left)
-    a_part_is_stored_once(graph, a_right, b_right)
+    parts_differ(graph, a_left, b_left)
+    parts_differ(graph, a_right, b_right)
   }
 }
 

@@ -48,22 +48,30 @@ spec fn pairings<Label: Key + Copy + Owned>(
 }
 
 // The expression that a tag stands for.
-pub spec fn Graph.expression(self, tag: Tag) -> Expression<Label> {
-  decreases tag.index
+pub spec fn Graph.expression(self, tag: Tag) -> Expression<Label> { @expression_of(tag.part) }
 
-  if tag.index >= @nodes.size { return :zero }
-  match @nodes.key_at(tag.index) {
+spec fn Graph.expression_of(self, part: Part) -> Expression<Label> {
+  decreases part.index
+
+  if part.index >= @nodes.size { return :zero }
+  match @nodes.key_at(part.index) {
     :zero => :zero
     :one => :one
     :source(label) => :source(label)
-    :sum(a, b) => :sum(@expression(a), @expression(b))
-    :product(a, b) => :product(@expression(a), @expression(b))
+    :sum(a, b) => :sum(@expression_of(a), @expression_of(b))
+    :product(a, b) => :product(@expression_of(a), @expression_of(b))
   }
 }
 
 pub spec fn Graph.derivations(self, tag: Tag) -> [Derivation<Label>] {
   @expression(tag).derivations()
 }
+
+spec fn Graph.derivations_of(self, part: Part) -> [Derivation<Label>] {
+  @expression_of(part).derivations()
+}
+
+spec fn Graph.has_part(self, part: Part) -> Bool { part.index < @nodes.size }
 
 pub spec fn Graph.sum_of(self, tags: [Tag]) -> Expression<Label> {
   last = tags.last() else return :zero
@@ -108,18 +116,18 @@ proof fn appending_extends<Label: Key + Copy + Owned>(earlier: Graph<Label>, lat
   prove every tag: Tag {
     if earlier.has(tag) { later.expression(tag) == earlier.expression(tag) }
   } by {
-    appending_keeps_tag(earlier, later, tag)
+    appending_keeps_part(earlier, later, tag.part)
   }
 }
 
-proof fn appending_keeps_tag<Label: Key + Copy + Owned>(
+proof fn appending_keeps_part<Label: Key + Copy + Owned>(
   earlier: Graph<Label>,
   later: Graph<Label>,
-  tag: Tag,
+  part: Part,
 ) {
-  require later.starts_with(earlier), earlier.has(tag)
-  decreases tag.index
-  claim later.expression(tag) == earlier.expression(tag)
+  require later.starts_with(earlier), earlier.has_part(part)
+  decreases part.index
+  claim later.expression_of(part) == earlier.expression_of(part)
 }
 
 // The result of computing with the semiring's values from the start, or none if a step of that

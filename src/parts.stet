@@ -4,22 +4,22 @@
 part of provenance
 
 // Whether the part is the whole, or is inside one of its operands.
-spec fn Graph.contains(self, whole: Tag, part: Tag) -> Bool {
+spec fn Graph.contains(self, whole: Part, part: Part) -> Bool {
   decreases whole.index
-  claim if result { part.index <= whole.index and @has(whole) }
+  claim if result { part.index <= whole.index and @has_part(whole) }
 
-  if not @has(whole) { return false }
+  if not @has_part(whole) { return false }
   whole == part
     or (@nodes.key_at(whole.index) is :sum(a, b) | :product(a, b)
       and (@contains(a, part) or @contains(b, part)))
 }
 
-spec fn Graph.is_needed(self, part: Tag, results: [Tag]) -> Bool {
+spec fn Graph.is_needed(self, part: Part, results: [Part]) -> Bool {
   any whole in results { @contains(whole, part) }
 }
 
-spec fn Graph.has_operands_in(self, part: Tag, uses: Map<Tag, Int>) -> Bool {
-  if @has(part) and @nodes.key_at(part.index) is :sum(a, b) | :product(a, b) {
+spec fn Graph.has_operands_in(self, part: Part, uses: Map<Part, Int>) -> Bool {
+  if @has_part(part) and @nodes.key_at(part.index) is :sum(a, b) | :product(a, b) {
     uses.has(a) and uses.has(b)
   } else {
     true
@@ -27,47 +27,47 @@ spec fn Graph.has_operands_in(self, part: Tag, uses: Map<Tag, Int>) -> Bool {
 }
 
 // How many of the user's operands are this part.
-spec fn Graph.operand_count(self, user: Tag, part: Tag) -> Int {
+spec fn Graph.operand_count(self, user: Part, part: Part) -> Int {
   claim result >= 0
-  claim if result > 0 { part.index < user.index and @has(user) }
+  claim if result > 0 { part.index < user.index and @has_part(user) }
 
-  if @has(user) and @nodes.key_at(user.index) is :sum(a, b) | :product(a, b) {
+  if @has_part(user) and @nodes.key_at(user.index) is :sum(a, b) | :product(a, b) {
     Int(a == part) + Int(b == part)
   } else {
     0
   }
 }
 
-spec fn Graph.uses_by(self, users: [Tag], part: Tag) -> Int {
+spec fn Graph.uses_by(self, users: [Part], part: Part) -> Int {
   claim result >= 0
   claim (result > 0) == any user in users { @operand_count(user, part) > 0 }
 
   users.sum(user => @operand_count(user, part))
 }
 
-spec fn uses_of(uses: Map<Tag, Int>, part: Tag) -> Int { uses.get(part) else 0 }
+spec fn uses_of(uses: Map<Part, Int>, part: Part) -> Int { uses.get(part) else 0 }
 
-spec fn keys_of(uses: Map<Tag, Int>) -> [Tag] { uses.entry_list().map(entry => entry.key) }
+spec fn keys_of(uses: Map<Part, Int>) -> [Part] { uses.entry_list().map(entry => entry.key) }
 
 // Whether the map counts each part's uses, as one of the results or as an operand of the users.
-spec fn Graph.are_use_counts(self, uses: Map<Tag, Int>, results: [Tag], users: [Tag]) -> Bool {
-  (every _, count in uses { count > 0 }) and every part: Tag {
+spec fn Graph.are_use_counts(self, uses: Map<Part, Int>, results: [Part], users: [Part]) -> Bool {
+  (every _, count in uses { count > 0 }) and every part: Part {
     uses_of(uses, part) == results.count_of(part) + @uses_by(users, part)
   }
 }
 
 // Whether each part with no use left is in just one of the lists, once, and no other part is.
-spec fn are_ready(order: [Tag], ready: [Tag], uses: Map<Tag, Int>) -> Bool {
-  every part: Tag {
+spec fn are_ready(order: [Part], ready: [Part], uses: Map<Part, Int>) -> Bool {
+  every part: Part {
     order.count_of(part) + ready.count_of(part) == Int(uses.get(part) == 0)
   }
 }
 
 // Whether the list has each part of the results once, after its operands, and nothing else.
-spec fn Graph.is_schedule(self, order: [Tag], results: [Tag]) -> Bool {
+spec fn Graph.is_schedule(self, order: [Part], results: [Part]) -> Bool {
   opaque
 
-  (every part: Tag { order.count_of(part) == Int(@is_needed(part, results)) })
+  (every part: Part { order.count_of(part) == Int(@is_needed(part, results)) })
     and every j in 0..order.size {
       every i in 0..j { @operand_count(order[i], order[j]) == 0 }
     }
@@ -75,27 +75,31 @@ spec fn Graph.is_schedule(self, order: [Tag], results: [Tag]) -> Bool {
 
 // Whether the values are as they were, apart from dropping some that have no use left.
 spec fn keeps_values_in_use<Value: Owned + Copy>(
-  before: Map<Tag, Value>,
-  after: Map<Tag, Value>,
-  uses: Map<Tag, Int>,
+  before: Map<Part, Value>,
+  after: Map<Part, Value>,
+  uses: Map<Part, Int>,
 ) -> Bool {
-  every part: Tag {
+  every part: Part {
     identical(after.get(part), before.get(part))
       or (not after.has(part) and uses_of(uses, part) <= 0)
   }
 }
 
-spec fn without_part(parts: [Tag], part: Tag) -> [Tag] {
+spec fn without_part(parts: [Part], part: Part) -> [Part] {
   if parts.find(part) is some(at) { parts.without(at) } else { parts }
 }
 
-spec fn are_in_order(parts: [Tag]) -> Bool {
+spec fn are_in_order(parts: [Part]) -> Bool {
   every j in 0..parts.size {
     every i in 0..j { parts[i].index < parts[j].index }
   }
 }
 
-proof fn contains_operands<Label: Key + Copy + Owned>(graph: Graph<Label>, whole: Tag, part: Tag) {
+proof fn contains_operands<Label: Key + Copy + Owned>(
+  graph: Graph<Label>,
+  whole: Part,
+  part: Part,
+) {
   require graph.contains(whole, part)
   decreases whole.index
   claim if graph.nodes.key_at(part.index) is :sum(a, b) | :product(a, b) {
@@ -109,9 +113,9 @@ proof fn contains_operands<Label: Key + Copy + Owned>(graph: Graph<Label>, whole
 
 proof fn no_part_is_missed<Label: Key + Copy + Owned>(
   graph: Graph<Label>,
-  uses: Map<Tag, Int>,
-  whole: Tag,
-  part: Tag,
+  uses: Map<Part, Int>,
+  whole: Part,
+  part: Part,
 ) {
   require every each, _ in uses { graph.has_operands_in(each, uses) }
   require uses.has(whole), graph.contains(whole, part)
@@ -123,37 +127,37 @@ proof fn no_part_is_missed<Label: Key + Copy + Owned>(
   }
 }
 
-// Zero is never an operand, so every other tag has a derivation.
-proof fn has_a_derivation<Label: Key + Copy + Owned>(graph: Graph<Label>, tag: Tag) {
-  require graph.has(tag), tag != Tag.zero()
-  decreases tag.index
-  claim graph.derivations(tag).size > 0
+// Zero is never an operand, so every other part has a derivation.
+proof fn has_a_derivation<Label: Key + Copy + Owned>(graph: Graph<Label>, part: Part) {
+  require graph.has_part(part), part != Tag.zero().part
+  decreases part.index
+  claim graph.derivations_of(part).size > 0
 
-  if graph.nodes.key_at(tag.index) is :sum(a, b) | :product(a, b) {
+  if graph.nodes.key_at(part.index) is :sum(a, b) | :product(a, b) {
     has_a_derivation(graph, a)
     has_a_derivation(graph, b)
   }
 }
 
-proof fn keys_are_distinct(uses: Map<Tag, Int>) {
-  claim every part: Tag { keys_of(uses).count_of(part) == Int(uses.has(part)) }
+proof fn keys_are_distinct(uses: Map<Part, Int>) {
+  claim every part: Part { keys_of(uses).count_of(part) == Int(uses.has(part)) }
 }
 
-proof fn placing<Label: Key + Copy + Owned>(graph: Graph<Label>, unplaced: [Tag], part: Tag) {
+proof fn placing<Label: Key + Copy + Owned>(graph: Graph<Label>, unplaced: [Part], part: Part) {
   require unplaced.count_of(part) > 0
   claim without_part(unplaced, part).size == unplaced.size - 1
-  claim every each: Tag {
+  claim every each: Part {
     without_part(unplaced, part).count_of(each) == unplaced.count_of(each) - Int(each == part)
   }
 
-  claim every each: Tag {
+  claim every each: Part {
     graph.uses_by(without_part(unplaced, part), each)
       == graph.uses_by(unplaced, each) - graph.operand_count(part, each)
   }
 }
 
 // A part's users come after it, so the last of some parts has no user among them.
-proof fn none_is_left<Label: Key + Copy + Owned>(graph: Graph<Label>, parts: [Tag], part: Tag) {
+proof fn none_is_left<Label: Key + Copy + Owned>(graph: Graph<Label>, parts: [Part], part: Part) {
   require every each in parts { graph.uses_by(parts, each) > 0 }
   decreases max(graph.nodes.size - part.index, 0)
   claim not parts.has(part)
@@ -165,17 +169,17 @@ proof fn none_is_left<Label: Key + Copy + Owned>(graph: Graph<Label>, parts: [Ta
 
 proof fn taking_the_next<Label: Key + Copy + Owned>(
   graph: Graph<Label>,
-  results: [Tag],
-  order: [Tag],
+  results: [Part],
+  order: [Part],
   done: Int,
 ) {
   require 0 <= done < order.size, graph.is_schedule(order, results)
-  claim graph.is_needed(order[done], results) and graph.has(order[done])
+  claim graph.is_needed(order[done], results) and graph.has_part(order[done])
   claim if graph.nodes.key_at(order[done].index) is :sum(a, b) | :product(a, b) {
     order[..done].has(a) and order[..done].has(b)
   }
 
-  claim every part: Tag {
+  claim every part: Part {
     graph.uses_by(order[done..], part)
       == graph.operand_count(order[done], part) + graph.uses_by(order[done + 1..], part)
   }
@@ -189,23 +193,25 @@ proof fn taking_the_next<Label: Key + Copy + Owned>(
 
 proof fn results_are_scheduled<Label: Key + Copy + Owned>(
   graph: Graph<Label>,
-  order: [Tag],
-  results: [Tag],
+  order: [Part],
+  results: [Part],
 ) {
-  require graph.is_schedule(order, results), every tag in results { graph.has(tag) }
-  claim every tag in results { order.has(tag) and results.count_of(tag) > 0 }
+  require graph.is_schedule(order, results), every whole in results { graph.has_part(whole) }
+  claim every whole in results { order.has(whole) and results.count_of(whole) > 0 }
 }
 
 proof fn a_failure_reaches_a_result<Label: Key + Copy + Owned, S: Semiring, E>(
   graph: Graph<Label>,
-  results: [Tag],
-  part: Tag,
+  results: [Part],
+  part: Part,
   semiring: S,
   value_of: fn(Label) -> S.Value fails E,
 ) {
   require graph.is_needed(part, results)
-  claim if graph.expression(part).has_failing_step(semiring, value_of) {
-    any tag in results { graph.expression(tag).has_failing_step(semiring, value_of) }
+  claim if graph.expression_of(part).has_failing_step(semiring, value_of) {
+    any whole in results {
+      graph.expression_of(whole).has_failing_step(semiring, value_of)
+    }
   }
 
   if results.first_where(whole => graph.contains(whole, part)) is some(whole) {
@@ -215,15 +221,15 @@ proof fn a_failure_reaches_a_result<Label: Key + Copy + Owned, S: Semiring, E>(
 
 proof fn a_failure_reaches_the_whole<Label: Key + Copy + Owned, S: Semiring, E>(
   graph: Graph<Label>,
-  whole: Tag,
-  part: Tag,
+  whole: Part,
+  part: Part,
   semiring: S,
   value_of: fn(Label) -> S.Value fails E,
 ) {
   require graph.contains(whole, part)
   decreases whole.index
-  claim if graph.expression(part).has_failing_step(semiring, value_of) {
-    graph.expression(whole).has_failing_step(semiring, value_of)
+  claim if graph.expression_of(part).has_failing_step(semiring, value_of) {
+    graph.expression_of(whole).has_failing_step(semiring, value_of)
   }
 
   if whole != part and graph.nodes.key_at(whole.index) is :sum(a, b) | :product(a, b) {

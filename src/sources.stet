@@ -10,7 +10,7 @@ pub fn Graph.sources(self, tag: Tag) -> List<Label> {
   claim every label: Label {
     result.has(label) == any derivation in @derivations(tag) { derivation.sources.has(label) }
   } by {
-    used_sources_are_parts(self, tag, label)
+    used_sources_are_parts(self, tag.part, label)
   }
 
   claim every j in 0..result.size {
@@ -20,12 +20,12 @@ pub fn Graph.sources(self, tag: Tag) -> List<Label> {
   claim never panics
   claim terminates
 
-  parts = @parts_of(tag)
+  parts = @parts_of(tag.part)
   var labels = List<Label>()
   for done, part in parts {
     invariant every label: Label {
       labels.has(label)
-        == (@nodes.position(:source(label)) is some(index) and parts[..done].has(Tag { index }))
+        == (@nodes.position(:source(label)) is some(index) and parts[..done].has(Part { index }))
     }
 
     if @nodes.key_at(part.index) is :source(label) { labels.push(label) }
@@ -46,22 +46,23 @@ spec fn some_derivation_uses<Label: Key + Copy + Owned>(
 
 proof fn used_sources_are_parts<Label: Key + Copy + Owned>(
   graph: Graph<Label>,
-  tag: Tag,
+  whole: Part,
   label: Label,
 ) {
-  require graph.has(tag)
-  decreases tag.index
-  claim some_derivation_uses(graph.derivations(tag), label)
-    == (graph.nodes.position(:source(label)) is some(index) and graph.contains(tag, Tag { index }))
+  require graph.has_part(whole)
+  decreases whole.index
+  claim some_derivation_uses(graph.derivations_of(whole), label)
+    == (graph.nodes.position(:source(label)) is some(index)
+      and graph.contains(whole, Part { index }))
 
-  if graph.nodes.key_at(tag.index) is :sum(a, b) | :product(a, b) {
+  if graph.nodes.key_at(whole.index) is :sum(a, b) | :product(a, b) {
     used_sources_are_parts(graph, a, label)
     used_sources_are_parts(graph, b, label)
 
     // A product only uses one side's sources if the other side has a derivation to pair them with.
     has_a_derivation(graph, a)
     has_a_derivation(graph, b)
-    some_pairing_uses(graph.derivations(a), graph.derivations(b), label)
+    some_pairing_uses(graph.derivations_of(a), graph.derivations_of(b), label)
   }
 }
 
