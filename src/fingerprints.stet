@@ -1,0 +1,123 @@
+// Sums up an expression in 64 bits, so that a graph can tell its own tags from another's.
+//
+// A fingerprint isn't cryptographic, and may change from one build to the next.
+
+import bytes { Anywhere, Bytes }
+import splitmix
+import type_parts { Array }
+import xxh
+
+// What a label needs besides being a key. Text, numbers, and the tuples, lists, variants and `data`
+// records that are made of them have it already. A record with private fields needs the line
+// `Row is Fingerprinted { may read }`.
+pub trait Fingerprinted reads {
+  // Different values of the type should nearly always give different numbers.
+  fingerprint(self) -> u64 uses nothing
+}
+
+// The label's type counts too, so that order 7 isn't taken for refund 7.
+pub fn of_source<Label: Fingerprinted>(label: Label) -> u64 {
+  joined(name_of<Source<Label>>, label.fingerprint())
+}
+
+pub fn of_sum(a: u64, b: u64) -> u64 { joined(joined(sum_start, a), b) }
+
+pub fn of_product(a: u64, b: u64) -> u64 { joined(joined(product_start, a), b) }
+
+data Source<Label> { label: Label }
+
+const name_of<R: record of Fingerprinted>: u64 = xxh.xxh64(R.facts.full_name)
+const sum_start: u64 = xxh.xxh64("sum")
+const product_start: u64 = xxh.xxh64("product")
+const label_start: u64 = xxh.xxh64("label")
+
+// Adds a number to a fingerprint. Only `earlier` has to be scrambled already.
+fn joined(earlier: u64, next: u64) -> u64 { splitmix.mix(earlier *% splitmix.increment +% next) }
+
+// The last block would cover these too, but it allocates, which would double the time of `source`.
+Int is Fingerprinted {
+  fn fingerprint(self) -> u64 { u64.wrap(self) }
+}
+
+i32 is Fingerprinted {
+  fn fingerprint(self) -> u64 { u64.wrap(self) }
+}
+
+i16 is Fingerprinted {
+  fn fingerprint(self) -> u64 { u64.wrap(self) }
+}
+
+i8 is Fingerprinted {
+  fn fingerprint(self) -> u64 { u64.wrap(self) }
+}
+
+u64 is Fingerprinted {
+  fn fingerprint(self) -> u64 { self }
+}
+
+u32 is Fingerprinted {
+  fn fingerprint(self) -> u64 { self }
+}
+
+u16 is Fingerprinted {
+  fn fingerprint(self) -> u64 { self }
+}
+
+u8 is Fingerprinted {
+  fn fingerprint(self) -> u64 { self }
+}
+
+Bool is Fingerprinted {
+  fn fingerprint(self) -> u64 { u64(Int(self)) }
+}
+
+Text is Fingerprinted {
+  fn fingerprint(self) -> u64 { xxh.xxh64(self) }
+}
+
+List<T: Fingerprinted> is Fingerprinted {
+  fn fingerprint(self) -> u64 { of_items(self) }
+}
+
+Array<T: Fingerprinted, n> is Fingerprinted {
+  fn fingerprint(self) -> u64 { of_items(self) }
+}
+
+fn of_items<T: Fingerprinted>(items: [T]) -> u64 {
+  var total = label_start
+  for item in items { total = joined(total, item.fingerprint()) }
+  total
+}
+
+every record of Fingerprinted is Fingerprinted {
+  fn fingerprint(self) -> u64 {
+    var total = label_start
+    for part in Self { total = joined(total, self[part].fingerprint()) }
+    total
+  }
+}
+
+every wrapper of Fingerprinted is Fingerprinted {
+  fn fingerprint(self) -> u64 {
+    var total = label_start
+    for part in Self { total = joined(total, self[part].fingerprint()) }
+    total
+  }
+}
+
+every variant of Fingerprinted is Fingerprinted {
+  fn fingerprint(self) -> u64 {
+    match self {
+      for case(values) => {
+        var total = joined(label_start, u64(case.index))
+        for part in case { total = joined(total, values[part].fingerprint()) }
+        total
+      }
+    }
+  }
+}
+
+// Such as a Decimal, a date or a UUID, whose parts can't be read from here.
+every other Bytes<Anywhere> is Fingerprinted {
+  fn fingerprint(self) -> u64 { xxh.xxh64(bytes.encode(self)) }
+}
