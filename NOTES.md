@@ -16,6 +16,8 @@ None.
    confident derivation.
 9. Evaluating fails only if a step of the computation does, and `max_groups` never refuses a result
    that has no more derivations than that.
+10. A tag is answered as the result that it was made for, or is refused. Tags of different
+    expressions aren't equal, whichever graphs made them. README.md gives the chance of a miss.
 
 ## Other rules
 - Confidence is the best derivation's, and not the chance that some derivation holds.
@@ -26,8 +28,9 @@ None.
   result was multiplied by zero needn't run.
 - Equal labels are one source, and withdrawing a label that was never tagged does nothing.
 - Asking about a withdrawal doesn't change the graph, and a graph never shrinks.
-- Tags are equal if they were built the same way, apart from steps with zero and one. So `a * b` and
-  `b * a` are different tags.
+- A graph's tags are equal if they were built the same way, apart from steps with zero and one. So
+  `a * b` and `b * a` are different tags. Two graphs may give one expression different tags.
+- Labels of different types are different sources, so a `Graph<Int>` refuses a `Graph<u8>`'s tags.
 - A result with no derivation has a count and a confidence of 0, no groups, and none for its cheapest
   derivation and its indispensable sources.
 - A cost may be negative. Of two alternatives that cost the same, the first is the cheapest.

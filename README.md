@@ -30,13 +30,23 @@ demo/main.stet asks more questions, with its own type of label and its own semir
 
 ## Calls
 A `Graph` holds the expressions of many results, and stores each common part once. A `Tag` is a
-small value to keep beside a row. **Use a tag only with the graph that made it.** In another graph
-it panics if it's out of range, and otherwise stands for something else, with no warning. A copy of
-a graph is another graph: only the tags that were made before the copy belong to both.
+value of 16 bytes to keep beside a row.
+
+**A graph refuses a tag that it didn't make:** `has(tag)` is false, and every other call panics. Zero
+and one belong to every graph, and the tags that were made before a copy belong to both. Another
+graph's tag may also be accepted if this one has built the very same expression. The check compares
+64-bit fingerprints, so it can miss, by a chance of about 1 in 10^19 for each part of the expression.
+They aren't cryptographic, and don't stop someone who picks labels in order to fool them.
+
+**A label** is a value that can be a Map's key and is `Fingerprinted`. Text, numbers, and the tuples,
+lists, variants and `data` records that are made of them need nothing more. A record with private
+fields needs the line `Row is Fingerprinted { may read }`, which mustn't skip a field. Any other type
+that's `Bytes`, such as a date, is told apart by its bytes. Generic code that calls `source` has to
+ask for the trait too.
 
 | To build | Call |
 |-|-|
-| An input | `source(label)`. A label is any value that can be a Map's key |
+| An input | `source(label)` |
 | Inputs that are used together | `times(a, b)`, `product(tags)` |
 | Alternatives | `plus(a, b)`, `sum(tags)` |
 | A result with no derivation, or one that needs no source | `Tag.zero()`, `Tag.one()` |
@@ -80,7 +90,8 @@ These hold for every call that returns an answer or fails.
 - `evaluate` and `evaluate_all` give what computing with those values from the start gives, if the
   semiring's zero and one act as they should. They fail only if a step of that computation fails,
   but needn't fail for a step whose result was multiplied by zero.
-- A tag stands for the sums and products that built it, whatever is added to the graph later.
+- A graph accepts the tags that it made, and each stands for the sums and products that built it,
+  whatever is added to the graph later.
 - No two tags of a graph stand for the same expression, and `source`, `plus` and `times` store at
   most the one part that they return.
 - The order that's worked out for an evaluation has each part of the results once, after its
@@ -100,7 +111,7 @@ These hold for every call that returns an answer or fails.
 - `confidence` is that of a real derivation, and none has more, or it's 0 if there's none. That's
   exact, with a derivation's confidences multiplied in the groups that the pipeline gave them.
 
-Given tags that are in range and enough memory, building a tag ends without a panic. So do
+Given tags that the graph accepts and enough memory, building a tag ends without a panic. So do
 `survives`, `survivors`, `sources`, `indispensable`, `sufficient_groups`, `count`, `cheapest` and
 `confidence`. For `count`, that leaves out running out of stack while big numbers are multiplied.
 
@@ -115,6 +126,8 @@ Where the proofs stop:
 Generated pipelines are compared with a model that lists every derivation, and with one that writes
 each expression out in full. test/large.stet tries a million sources. Only those tests and examples
 cover:
+- that a graph refuses another's tags, and that tags of different expressions from two graphs
+  aren't equal;
 - `formula`;
 - that `max_groups` stops the work early, and only refuses a result if a part has more groups or a
   product has more pairs;
@@ -126,5 +139,5 @@ cover:
 - the time and memory that a question takes.
 
 ## What's checked on every call
-A call panics if a tag is out of range, or if a confidence isn't from 0 to 1. The tests pass such a
+A call panics if `has` is false for a tag, or if a confidence isn't from 0 to 1. The tests pass such a
 tag to every call that takes one, and such a confidence to `confidence` and to `evaluate`.

@@ -18,17 +18,25 @@ part src/sources
 part src/groups
 part src/formula
 
-// Stands for an expression in a Graph. It's only a position, so use it with the graph that made
-// it, and no other. A copy of a graph only shares the tags that were made before the copy.
-pub type Tag { part: Part }
+import ./src/fingerprints
+
+// What a label needs besides being a key. Text, numbers, and the tuples, lists, variants and `data`
+// records that are made of them have it already. A record with private fields needs the line
+// `Row is Fingerprinted { may read }`.
+pub trait Fingerprinted = fingerprints.Fingerprinted
+
+// Stands for an expression in a Graph. It holds the expression's position and its fingerprint, so a
+// graph that has something else in that position refuses it.
+pub type Tag { part: Part, fingerprint: u64 }
 
 pub Tag is Equal
+pub Tag is Fingerprinted { may read }
 
 // The tag of a result that has no derivation. It belongs to every graph.
-pub fn Tag.zero() -> Tag { Tag { part: Part { index: 0 } } }
+pub fn Tag.zero() -> Tag { Tag { part: Part { index: 0 }, fingerprint: 0 } }
 
 // The tag of a result that needs no source. It belongs to every graph.
-pub fn Tag.one() -> Tag { Tag { part: Part { index: 1 } } }
+pub fn Tag.one() -> Tag { Tag { part: Part { index: 1 }, fingerprint: 1 } }
 
 // A node's position in its graph. Only a caller's tags have to be checked, so nodes and the tables
 // of an evaluation hold just this.
@@ -43,8 +51,10 @@ type Node<Label: Key + Copy + Owned> =
 
 // Holds the expressions of many results, with each common part stored once. A part is a position
 // in the set of nodes, so the same set finds a node by its part and a part by its node.
-pub type Graph<Label: Key + Copy + Owned> { nodes: Set<Node<Label>> }
+pub type Graph<Label: Key + Copy + Owned> { nodes: Set<Node<Label>>, fingerprints: List<u64> }
+  claim @fingerprints.size == @nodes.size
   claim @nodes.size >= 2 and @nodes.key_at(0) is :zero and @nodes.key_at(1) is :one
+  claim @fingerprints[0] == 0 and @fingerprints[1] == 1
   claim every index in 0..@nodes.size { has_valid_operands(@nodes.key_at(index), index) }
 
 pub fn Graph.new() -> Graph<Label> {
@@ -53,14 +63,17 @@ pub fn Graph.new() -> Graph<Label> {
   var nodes = Set<Node<Label>>()
   nodes.put(:zero)
   nodes.put(:one)
-  Graph { nodes }
+  Graph { nodes, fingerprints: [Tag.zero().fingerprint, Tag.one().fingerprint] }
 }
 
 // Returns how many different sources, sums and products the graph stores.
 pub fn Graph.part_count(self) -> Int { @nodes.size - 2 }
 
 // Returns the tag of an input. Equal labels are the same source, and get the same tag.
-pub fn Graph.source(edit self, take label: Label) -> Tag {
+pub fn Graph.source<Label: Key + Copy + Owned + Fingerprinted>(
+  edit self,
+  take label: Label,
+) -> Tag {
   claim @has(result) and @expression(result) == :source(old label)
   claim @extends(old self) and @stores_only(result, old self)
   claim never panics
@@ -74,7 +87,8 @@ pub fn Graph.source(edit self, take label: Label) -> Tag {
     }
   }
 
-  @intern(:source(label))
+  fingerprint = fingerprints.of_source(label)
+  @intern(:source(label), fingerprint)
 }
 
 // Returns the tag of a result for which either a or b would do.
@@ -91,7 +105,7 @@ pub fn Graph.plus(edit self, a: Tag, b: Tag) -> Tag {
 
   // Operands are never reordered or regrouped, here or in `times`. That would share a little more,
   // but would change how floats round and how a caller's semiring breaks ties.
-  @intern(:sum(a.part, b.part))
+  @intern(:sum(a.part, b.part), fingerprints.of_sum(a.fingerprint, b.fingerprint))
 }
 
 // Returns the tag of a result that uses a and b together.
@@ -106,7 +120,7 @@ pub fn Graph.times(edit self, a: Tag, b: Tag) -> Tag {
   if a == Tag.zero() or b == Tag.zero() { return Tag.zero() }
   if a == Tag.one() { return b }
   if b == Tag.one() { return a }
-  @intern(:product(a.part, b.part))
+  @intern(:product(a.part, b.part), fingerprints.of_product(a.fingerprint, b.fingerprint))
 }
 
 // Adds the tags from left to right. The sum of no tags is zero.
@@ -145,17 +159,23 @@ pub fn Graph.product(edit self, tags: [Tag]) -> Tag {
   total
 }
 
-// Every tag that this graph made passes this test, but so may one from another graph.
-pub fn Graph.has(self, tag: Tag) -> Bool { tag.part.index < @nodes.size }
+// Returns whether the tag is one of this graph's. Every call that takes a tag panics if it isn't. A
+// tag from another graph only passes if this one has the same expression in the same position, or
+// by the very small chance that two expressions have the same fingerprint.
+pub fn Graph.has(self, tag: Tag) -> Bool { @fingerprints.get(tag.part.index) == tag.fingerprint }
 
 // Returns the node's tag, and stores the node if it's new.
-fn Graph.intern(edit self, take node: Node<Label>) -> Tag {
+fn Graph.intern(edit self, take node: Node<Label>, fingerprint: u64) -> Tag {
   proved require has_valid_operands(node, @nodes.size)
   claim @has(result) and @nodes.key_at(result.part.index) == old node
   claim @extends(old self) by { appending_extends(old self, self) }
   claim @stores_only(result, old self)
 
-  if @nodes.position(node) is some(index) { return Tag { part: Part { index } } }
+  if @nodes.position(node) is some(index) {
+    return Tag { part: Part { index }, fingerprint: @fingerprints[index] }
+  }
+
   @nodes.put(node)
-  Tag { part: Part { index: @nodes.size - 1 } }
+  @fingerprints.push(fingerprint)
+  Tag { part: Part { index: @nodes.size - 1 }, fingerprint }
 }

@@ -7,9 +7,7 @@ import splitmix
 import type_parts { Array }
 import xxh
 
-// What a label needs besides being a key. Text, numbers, and the tuples, lists, variants and `data`
-// records that are made of them have it already. A record with private fields needs the line
-// `Row is Fingerprinted { may read }`.
+// A type meets this by its parts, through the lines and blocks below.
 pub trait Fingerprinted reads {
   // Different values of the type should nearly always give different numbers.
   fingerprint(self) -> u64 uses nothing

@@ -86,7 +86,7 @@ pub spec fn Graph.product_of(self, tags: [Tag]) -> Expression<Label> {
 // Whether this graph has all the tags of an earlier one, with the same meanings.
 pub spec fn Graph.extends(self, earlier: Graph<Label>) -> Bool {
   @nodes.size >= earlier.nodes.size and every tag: Tag {
-    if earlier.has(tag) { @expression(tag) == earlier.expression(tag) }
+    if earlier.has(tag) { @has(tag) and @expression(tag) == earlier.expression(tag) }
   }
 }
 
@@ -106,6 +106,7 @@ spec fn has_valid_operands<Label: Key + Copy + Owned>(node: Node<Label>, index: 
 spec fn Graph.starts_with(self, earlier: Graph<Label>) -> Bool {
   @nodes.size >= earlier.nodes.size and every index in 0..earlier.nodes.size {
     identical(@nodes.key_at(index), earlier.nodes.key_at(index))
+      and @fingerprints[index] == earlier.fingerprints[index]
   }
 }
 

@@ -1,4 +1,4 @@
-import provenance { Graph, Tag }
+import provenance { Fingerprinted, Graph, Tag }
 
 test "equal labels are the same source" {
   var graph = Graph<Text>.new()
@@ -15,6 +15,22 @@ test "a label can be the caller's own type" {
   first = graph.source(Row { file: "orders", line: 1 })
   expect graph.source(Row { file: "orders", line: 2 }) != first
   expect graph.source(Row { file: "orders", line: 1 }) == first
+}
+
+type Account { number: Int }
+
+Account is Fingerprinted { may read }
+
+test "a label can have private fields, if its type lends them" {
+  var graph = Graph<Account>.new(), other = Graph<Account>.new()
+  first = graph.source(Account { number: 1 })
+  _ = other.source(Account { number: 2 })
+  expect graph.has(first) and not other.has(first)
+}
+
+test "one graph's results can be the labels of another" {
+  var graph = Graph<Tag>.new()
+  expect graph.source(Tag.zero()) != graph.source(Tag.one())
 }
 
 test "a common part is stored once" {
