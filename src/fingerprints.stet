@@ -11,6 +11,13 @@ import xxh
 pub trait Fingerprinted reads {
   // Different values of the type should nearly always give different numbers.
   fingerprint(self) -> u64 uses nothing
+
+  // The same for a list or an array of them.
+  fingerprint_all(items: [Self]) -> u64 uses nothing {
+    var total = label_start
+    for item in items { total = joined(total, item.fingerprint()) }
+    total
+  }
 }
 
 // The label's type counts too, so that order 7 isn't taken for refund 7.
@@ -63,6 +70,7 @@ u16 is Fingerprinted {
 
 u8 is Fingerprinted {
   fn fingerprint(self) -> u64 { self }
+  fn fingerprint_all(items: [u8]) -> u64 { xxh.xxh64(items) }
 }
 
 Bool is Fingerprinted {
@@ -74,17 +82,11 @@ Text is Fingerprinted {
 }
 
 List<T: Fingerprinted> is Fingerprinted {
-  fn fingerprint(self) -> u64 { of_items(self) }
+  fn fingerprint(self) -> u64 { T.fingerprint_all(self) }
 }
 
 Array<T: Fingerprinted, n> is Fingerprinted {
-  fn fingerprint(self) -> u64 { of_items(self) }
-}
-
-fn of_items<T: Fingerprinted>(items: [T]) -> u64 {
-  var total = label_start
-  for item in items { total = joined(total, item.fingerprint()) }
-  total
+  fn fingerprint(self) -> u64 { T.fingerprint_all(self) }
 }
 
 every record of Fingerprinted is Fingerprinted {

@@ -27,6 +27,10 @@ test "labels whose parts can't be read are told apart by their bytes" {
   expect of_source(time.Date.read("2027-01-07")) != of_source(time.Date.read("2027-01-08"))
 }
 
+test "lists of bytes are only alike if they're equal" (lists: List<List<u8>>) {
+  expect Set.of(lists.map(list => of_source(list))).size == Set.of(lists).size
+}
+
 test "no two of 100,000 pairs of small numbers are alike" {
   pairs = List.filled_by(100_000, at => of_source((at / 300 - 100, at % 300 - 100)))
   expect Set.of(pairs).size == pairs.size
