@@ -3,6 +3,7 @@
 
 import provenance { Graph, Tag }
 import tasks
+import ./pipelines { pick }
 
 const row_count = 20_000
 
@@ -56,4 +57,54 @@ test "the sum of the stages of a running product only needs the first day" {
   stages = stages_of_a_running_product(edit graph)
   sum = graph.sum(stages)
   expect indispensable(graph, sum) == Set<Int>.of([0])
+}
+
+// One step of a report's line. Its numbers pick earlier values, counting back from the latest.
+data Join { is_product: Bool, left: u8, right: u8 }
+
+type Joins = List<Join> where it.size <= 3
+
+// A report has a line for each row, and adds or multiplies them all.
+data Report { joins: Joins, is_product: Bool, leans_left: Bool, is_reversed: Bool }
+
+fn join(edit graph: Graph<Int>, is_product: Bool, a: Tag, b: Tag) -> Tag {
+  if is_product { graph.times(a, b) } else { graph.plus(a, b) }
+}
+
+const line_count = 5000
+
+// A line can use its row, a detail of its own, the total, the running product and the line before.
+fn Report.tag_in(self, edit graph: Graph<Int>) -> Tag {
+  rows = List.filled_by(line_count, row => graph.source(row))
+  total = graph.product(rows)
+  var running = Tag.one(), lines = List<Tag>()
+  for at, row in rows {
+    running = graph.times(running, row)
+    var values: List<Tag> = [lines.last() else row, graph.source(-1 - at), running, row, total]
+    for step in @joins {
+      values.push(
+        join(edit graph, step.is_product, pick(values, step.left), pick(values, step.right))
+      )
+    }
+
+    lines.push(pick(values, 0))
+  }
+
+  if @is_reversed { lines.reverse() }
+  var whole = if @is_product { Tag.one() } else { Tag.zero() }
+  for line in lines {
+    (a, b) = if @leans_left { (whole, line) } else { (line, whole) }
+    whole = join(edit graph, @is_product, a, b)
+  }
+
+  whole
+}
+
+test "a line's work doesn't grow with the totals that it uses" (report: Report, row: u16) {
+  var graph = Graph<Int>.new()
+  tag = report.tag_in(edit graph)
+  needed = indispensable(graph, tag) else panic("a report has a derivation")
+  for label in [0, Int(row) % line_count, -1] {
+    expect needed.has(label) != graph.survives(tag, Set<Int>.of([label]))
+  }
 }
