@@ -93,7 +93,7 @@ fn Graph.least_costs(
     costing_is_right(@expression_of(part), _cost_of, exact_cost_of)
   }
 
-  @values(parts, Costing {}, exact_cost_of)
+  @values(parts, @plan(parts), Costing {}, exact_cost_of)
 }
 
 pub spec fn Derivation.cost(self, cost_of: fn(Label) -> Int) -> Int { @sources.sum(cost_of) }

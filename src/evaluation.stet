@@ -30,8 +30,7 @@ pub fn Graph.evaluate<Label: Key + Copy + Owned, S: Semiring, E>(
 
   claim if fails { @expression(tag).has_failing_step(semiring, value_of) }
 
-  var values = @values([tag.part], semiring, value_of)
-  values.swap_remove(tag.part) else panic("a result's value is kept")
+  @value(tag.part, @plan([tag.part]), semiring, value_of)
 }
 
 // Evaluates several tags, and returns their values in the same order. A part that they share is
@@ -54,18 +53,52 @@ pub fn Graph.evaluate_all<Label: Key + Copy + Owned, S: Semiring, E>(
     any tag in tags { @expression(tag).has_failing_step(semiring, value_of) }
   }
 
-  values = @values(tags.map(tag => tag.part), semiring, value_of)
+  results = tags.map(tag => tag.part)
+  values = @values(results, @plan(results), semiring, value_of)
   tags.map(tag => values[tag.part])
+}
+
+// The order to evaluate some results' parts in, and how often each is used. Working that out takes
+// longer than following it, so a question that evaluates a result several times does it once.
+data Plan { order: List<Part>, uses: Map<Part, Int> }
+
+fn Graph.plan(self, results: [Part]) -> Plan {
+  proved require every whole in results { @has_part(whole) }
+  claim @is_plan_for(result, results)
+
+  uses = @count_uses(results)
+  Plan { order: @evaluation_order(results, uses), uses }
+}
+
+// Returns the value of one result.
+fn Graph.value<Label: Key + Copy + Owned, S: Semiring, E>(
+  self,
+  whole: Part,
+  take plan: Plan,
+  semiring: S,
+  value_of: fn(Label) -> S.Value fails E,
+) -> S.Value fails S.Failure | E {
+  proved require @has_part(whole) and @is_plan_for(plan, [whole])
+  claim if succeeds {
+    identical(some(result), @expression_of(whole).computed(semiring, value_of))
+  }
+
+  claim if fails { @expression_of(whole).has_failing_step(semiring, value_of) }
+
+  var values = @values([whole], plan, semiring, value_of)
+  values.swap_remove(whole) else panic("a result's value is kept")
 }
 
 // Returns the value of each of the results.
 fn Graph.values<Label: Key + Copy + Owned, S: Semiring, E>(
   self,
   results: [Part],
+  take plan: Plan,
   semiring: S,
   value_of: fn(Label) -> S.Value fails E,
 ) -> Map<Part, S.Value> fails S.Failure | E {
   proved require every whole in results { @has_part(whole) }
+  proved require @is_plan_for(plan, results)
   claim if succeeds {
     every each, value in result {
       identical(some(value), @expression_of(each).computed(semiring, value_of))
@@ -80,8 +113,8 @@ fn Graph.values<Label: Key + Copy + Owned, S: Semiring, E>(
     any whole in results { @expression_of(whole).has_failing_step(semiring, value_of) }
   }
 
-  var uses = @count_uses(results), values = Map<Part, S.Value>()
-  order = @evaluation_order(results, uses)
+  order = take plan.order
+  var uses = take plan.uses, values = Map<Part, S.Value>()
   prove every whole in results { order.has(whole) and results.count_of(whole) > 0 } by {
     results_are_scheduled(self, order, results)
   }

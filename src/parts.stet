@@ -73,6 +73,10 @@ spec fn Graph.is_schedule(self, order: [Part], results: [Part]) -> Bool {
     }
 }
 
+spec fn Graph.is_plan_for(self, plan: Plan, results: [Part]) -> Bool {
+  @is_schedule(plan.order, results) and @are_use_counts(plan.uses, results, plan.order)
+}
+
 // Whether the values are as they were, apart from dropping some that have no use left.
 spec fn keeps_values_in_use<Value: Owned + Copy>(
   before: Map<Part, Value>,
