@@ -72,8 +72,14 @@ A question visits each part of its tag once, however deep it is, and nothing els
 sum or a product of a million sources, each takes about a second or less. For many results that
 share parts, `survivors` and `evaluate_all` visit those parts once for all of them.
 
-- `indispensable` and `sufficient_groups` copy a shared part's sets for each use. On 10,000 rows that
-  share 10,000 sources, that takes a second or two, and on 40,000 of each, half a minute.
+- `indispensable` takes about half a second on 100,000 rows' shares of a total, or on the stages of a
+  100,000-day running product. It's still quadratic where many parts use a long one, since each use
+  costs a step for every 4,096 of its sources: a million shares take 20 seconds.
+- `indispensable` can also take a lot of memory if many long parts are each used early and again
+  late. The stages of a million-day product, added from the latest, take about 10 GB. So 4.5 GB go on
+  100,000 shares of two totals with interleaved sources, if they're both added and multiplied.
+- `sufficient_groups` copies a shared part's groups for each use. On 10,000 rows that share 10,000
+  sources, that takes a second or two, and on 40,000 of each, half a minute.
 - `sufficient_groups` finds the groups of every part, so a short answer can be slow. A million rows
   that each have an optional detail, or the same backup, take two seconds. But a chain of
   alternatives that carries two or more long groups is quadratic, and takes seconds for 10,000
@@ -124,8 +130,8 @@ Where the proofs stop:
 
 ## What's only tested
 Generated pipelines are compared with a model that lists every derivation, and with one that writes
-each expression out in full. test/large.stet tries a million sources. Only those tests and examples
-cover:
+each expression out in full. test/large.stet tries a million sources, and test/shares.stet times
+100,000 shares and stages. Only those tests and examples cover:
 - that a graph refuses another's tags, and that tags of different expressions from two graphs
   aren't equal;
 - `formula`;

@@ -2,7 +2,7 @@
 
 part of provenance
 
-import ./label_sets
+import ./number_sets { NumberSet }
 
 // Returns the sources that some derivation uses, in the order they were first tagged.
 pub fn Graph.sources(self, tag: Tag) -> List<Label> {
@@ -94,61 +94,148 @@ pub fn Graph.indispensable(self, tag: Tag) -> Set<Label>? {
   claim never panics
   claim terminates
 
-  @indispensable_by(tag, label => some(label_sets.set_of(label)))
+  @needed_by(tag.part, @plan([tag.part]))
 }
 
-// A value is the set of indispensable sources, or none for a result with no derivation.
-data Needing<Label: Key + Copy + Owned> {}
+// A part that many rows use hands each of them its set of indispensable sources. So those sets hold
+// the sources' numbers, and not their labels, which makes them cheap to share.
+fn Graph.needed_by(self, whole: Part, take plan: Plan) -> Set<Label>? {
+  proved require @has_part(whole) and @is_plan_for(plan, [whole])
+  claim (result is none) == (@derivations_of(whole).size == 0)
+  claim if result is some(needed) {
+    every label: Label {
+      needed.has(label) != @expression_of(whole).holds(:all_but_one(label))
+    }
+  }
 
-Needing<Label: Key + Copy + Owned> is Semiring {
-  fn zero(self) -> Set<Label>? { none }
-  fn one(self) -> Set<Label>? { Set<Label>() }
+  sources = @sources_in(plan.order)
+  prove every label: Label {
+    if not sources.has(label) and @derivations_of(whole).size > 0 {
+      @expression_of(whole).holds(:all_but_one(label))
+    }
+  } by {
+    other_sources_are_not_needed(self, whole, plan.order, label)
+  }
 
-  fn plus(self, take a: Set<Label>?, take b: Set<Label>?) -> Set<Label>? {
+  numbers = try @numbers_needed_by(whole, plan, sources, label => some(number_of(label, sources)))
+  var needed = Set<Label>()
+  for number in 0..sources.size {
+    invariant every label: Label {
+      needed.has(label) == (sources.position(label) is some(at) and at < number and numbers.has(at))
+    }
+
+    if numbers.has(number) { needed.add(sources.key_at(number)) }
+  }
+
+  needed
+}
+
+// A source's number is its position here. In the order of an evaluation, a part's sources are
+// mostly close together, whatever else the graph holds.
+fn Graph.sources_in(self, order: [Part]) -> Set<Label> {
+  proved require every part in order { @has_part(part) }
+  claim every label: Label {
+    if @nodes.position(:source(label)) is some(index) and order.has(Part { index }) {
+      result.has(label)
+    }
+  }
+
+  var sources = Set<Label>()
+  for done, part in order {
+    invariant every label: Label {
+      if @nodes.position(:source(label)) is some(index) and order[..done].has(Part { index }) {
+        sources.has(label)
+      }
+    }
+
+    if @nodes.key_at(part.index) is :source(label) { sources.add(label) }
+  }
+
+  sources
+}
+
+fn number_of<Label: Key + Copy + Owned>(label: Label, sources: Set<Label>) -> NumberSet {
+  if sources.position(label) is some(number) { NumberSet.only(number) } else { NumberSet.empty() }
+}
+
+// A value has the numbers of the indispensable sources, or is none for a result with no derivation.
+data Needing {}
+
+Needing is Semiring {
+  fn zero(self) -> NumberSet? { none }
+  fn one(self) -> NumberSet? { NumberSet.empty() }
+
+  fn plus(self, take a: NumberSet?, take b: NumberSet?) -> NumberSet? {
     left = a else return b
     right = b else return left
     left.intersection(right)
   }
 
-  fn times(self, take a: Set<Label>?, take b: Set<Label>?) -> Set<Label>? {
-    label_sets.union(try a, try b)
-  }
+  fn times(self, take a: NumberSet?, take b: NumberSet?) -> NumberSet? { (try a).union(try b) }
 }
 
-fn Graph.indispensable_by(self, tag: Tag, needs_of: fn(Label) -> Set<Label>?) -> Set<Label>? {
+fn Graph.numbers_needed_by(
+  self,
+  whole: Part,
+  take plan: Plan,
+  _sources: Set<Label>,
+  needs_of: fn(Label) -> NumberSet?,
+) -> NumberSet? {
+  proved require @has_part(whole) and @is_plan_for(plan, [whole])
   proved require every label: Label {
-    if try_source(label, needs_of) is some(needs) { are_needs_of(:source(label), needs) }
+    if try_source(label, needs_of) is some(needs) { are_needs_of(:source(label), _sources, needs) }
   }
 
-  claim are_needs_of(@expression(tag), result)
+  claim are_needs_of(@expression_of(whole), _sources, result)
 
-  proof needing_is_right(@expression(tag), needs_of)
-  @evaluate(tag, Needing<Label> {}, needs_of)
+  proof needing_is_right(@expression_of(whole), _sources, needs_of)
+  @value(whole, plan, Needing {}, needs_of)
 }
 
+// Whether these are the numbers of just those sources that the expression can't do without.
 spec fn are_needs_of<Label: Key + Copy + Owned>(
   expression: Expression<Label>,
-  needs: Set<Label>?,
+  sources: Set<Label>,
+  needs: NumberSet?,
 ) -> Bool {
   (needs is none) == (expression.derivations().size == 0) and every label: Label {
-    expression.holds(:all_but_one(label)) == (needs is some(needed) and not needed.has(label))
+    if sources.position(label) is some(number) {
+      expression.holds(:all_but_one(label)) == (needs is some(needed) and not needed.has(number))
+    }
   }
 }
 
 proof fn needing_is_right<Label: Key + Copy + Owned>(
   expression: Expression<Label>,
-  needs_of: fn(Label) -> Set<Label>?,
+  sources: Set<Label>,
+  needs_of: fn(Label) -> NumberSet?,
 ) {
   require every label: Label {
-    if try_source(label, needs_of) is some(needs) { are_needs_of(:source(label), needs) }
+    if try_source(label, needs_of) is some(needs) { are_needs_of(:source(label), sources, needs) }
   }
 
-  claim if expression.computed(Needing<Label> {}, needs_of) is some(needs) {
-    are_needs_of(expression, needs)
+  claim if expression.computed(Needing {}, needs_of) is some(needs) {
+    are_needs_of(expression, sources, needs)
   }
 
   if expression is :sum(a, b) | :product(a, b) {
-    needing_is_right(a, needs_of)
-    needing_is_right(b, needs_of)
+    needing_is_right(a, sources, needs_of)
+    needing_is_right(b, sources, needs_of)
   }
+}
+
+proof fn other_sources_are_not_needed<Label: Key + Copy + Owned>(
+  graph: Graph<Label>,
+  whole: Part,
+  order: [Part],
+  label: Label,
+) {
+  require graph.has_part(whole),
+    graph.is_schedule(order, [whole]),
+    graph.derivations_of(whole).size > 0
+  claim graph.expression_of(whole).holds(:all_but_one(label))
+    or (graph.nodes.position(:source(label)) is some(index) and order.has(Part { index }))
+
+  used_sources_are_parts(graph, whole, label)
+  holds_by_a_derivation(graph.expression_of(whole), :all_but_one(label))
 }
