@@ -33,6 +33,11 @@ pub fn Graph.sufficient_groups(self, tag: Tag, max_groups: Size? = none) -> List
   // It never fails without a limit, or for a result that has no more derivations than that.
   claim if fails { max_groups is some(limit) and @derivations(tag).size > limit }
 
+  // A result with one group is only refused by a limit of 0.
+  claim if fails and max_groups != 0 {
+    every group: Set<Label> { not is_only_group(group, @derivations(tag)) }
+  }
+
   claim never panics
   claim terminates
 
@@ -89,6 +94,16 @@ fn Graph.family_by(
 
 pub spec fn Derivation.uses_only(self, available: Set<Label>) -> Bool {
   every label in @sources { available.has(label) }
+}
+
+// Whether the group is enough, and every derivation uses all of it, so that there's no other.
+pub spec fn is_only_group<Label: Key + Copy + Owned>(
+  group: Set<Label>,
+  derivations: [Derivation<Label>],
+) -> Bool {
+  (any derivation in derivations { derivation.uses_only(group) }) and every label in group {
+    every derivation in derivations { derivation.sources.has(label) }
+  }
 }
 
 spec fn is_family_of<Label: Key + Copy + Owned>(

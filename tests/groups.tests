@@ -74,6 +74,19 @@ test "a limit gives the whole answer or a failure, and never a shorter list" (
   }
 }
 
+test "a result with one group is only refused by a limit of 0" (steps: List<Step>) {
+  pipeline = run(steps)
+  sets = all_sets()
+  for i, tag in pipeline.tags {
+    sufficient =
+      sets.filter(set => pipeline.derivations[i].any(way => way.all(source => set.has(source))))
+    smallest = sufficient.first() else continue
+    if not sufficient.all(set => set.has_all(smallest)) { continue }
+    expect pipeline.graph.sufficient_groups(tag, max_groups: 1) == [smallest]
+    expect pipeline.graph.sufficient_groups(tag, max_groups: 0) fails TooManyGroups { .. }
+  }
+}
+
 // Each source is a table of 1 to 17 rows, so that results have hundreds of groups.
 test "a limit of the number of derivations is enough, and one below the groups isn't" (
   steps: List<Step>,

@@ -14,6 +14,10 @@ fn indispensable(graph: Graph<Int>, tag: Tag) -> Set<Int>? {
   tasks.isolated(limits: limits, () => graph.indispensable(tag))
 }
 
+fn groups(graph: Graph<Int>, tag: Tag, max_groups: Size?) -> List<Set<Int>> {
+  tasks.isolated(limits: limits, () => graph.sufficient_groups(tag, max_groups))
+}
+
 fn all_rows() -> Set<Int> { Set.of(List.filled_by(row_count, row => row)) }
 
 fn shares_of_a_total(edit graph: Graph<Int>) -> List<Tag> {
@@ -107,4 +111,24 @@ test "a line's work doesn't grow with the totals that it uses" (report: Report, 
   for label in [0, Int(row) % line_count, -1] {
     expect needed.has(label) != graph.survives(tag, Set<Int>.of([label]))
   }
+}
+
+test "a report with one group takes no more work than its indispensable sources may" (
+  report: Report,
+  has_limit: Bool,
+) {
+  var graph = Graph<Int>.new()
+  lines = report.tag_in(edit graph)
+
+  // With all of its sources, or beside a cache, any report has one group.
+  sources = graph.sources(lines)
+  factors = [lines].list() + sources.map(label => graph.source(label))
+  with_all = graph.product(factors)
+  cache = graph.source(line_count)
+  uncached = graph.times(cache, lines)
+  cached = graph.plus(uncached, cache)
+
+  max_groups: Size? = if has_limit { 1 } else { none }
+  expect groups(graph, with_all, max_groups) == [Set.of(sources)]
+  expect groups(graph, cached, max_groups) == [Set<Int>.of([line_count])]
 }
