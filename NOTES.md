@@ -18,6 +18,7 @@ None.
    that has no more derivations than that.
 10. A tag is answered as the result that it was made for, or is refused. Tags of different
     expressions aren't equal, whichever graphs made them. README.md gives the chance of a miss.
+11. A result with one sufficient group is never said to have too many, unless the limit is 0.
 
 ## Other rules
 - Confidence is the best derivation's, and not the chance that some derivation holds.
@@ -36,8 +37,8 @@ None.
 - A cost may be negative. Of two alternatives that cost the same, the first is the cheapest.
 - A function that values labels is called once for each source of the result, in no promised order.
 - Groups of the same size, and the labels in a set, come in no promised order.
-- `max_groups` may also refuse a result that has few groups, if a part has more or a product has to
-  try more pairs.
+- `max_groups` may also refuse a result that has two or more groups but is within the limit, if a
+  part has more or a product has to try more pairs.
 - A confidence that's too small for an F64 is 0, as for a product of 2,000 sources at 0.5 each, so 0
   doesn't always mean that there's no derivation.
 - In a formula, zero and one are `#zero` and `#one`. A label is quoted, as in JSON, if it's empty,

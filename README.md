@@ -76,14 +76,15 @@ share parts, `survivors` and `evaluate_all` visit those parts once for all of th
   100,000-day running product. It's still quadratic where many parts use a long one, since each use
   costs a step for every 4,096 of its sources: a million shares take 20 seconds.
 - `indispensable` can also take a lot of memory if many long parts are each used early and again
-  late. The stages of a million-day product, added from the latest, take about 10 GB. So 4.5 GB go on
-  100,000 shares of two totals with interleaved sources, if they're both added and multiplied.
-- `sufficient_groups` copies a shared part's groups for each use. On 10,000 rows that share 10,000
-  sources, that takes a second or two, and on 40,000 of each, half a minute.
-- `sufficient_groups` finds the groups of every part, so a short answer can be slow. A million rows
-  that each have an optional detail, or the same backup, take two seconds. But a chain of
-  alternatives that carries two or more long groups is quadratic, and takes seconds for 10,000
-  stages. And `a + a * x` has one group, but is as much work as `x`.
+  late. The stages of a million-day product take 6 GB if they're added from the latest. And 100,000
+  shares of two totals with interleaved sources take over 4 GB if they're both added and multiplied.
+- `sufficient_groups` first finds the indispensable sources, whatever the limit. If those are enough,
+  they're the one group, so such a result takes about as long as `indispensable`.
+- For a result with two or more groups, it goes on to find the groups of every part, so a short
+  answer can be slow. A million rows that each have the same backup take a few seconds. But it copies
+  a shared part's groups for each use, so `s + estimate` takes 7 seconds if s is the sum of 20,000
+  shares. A chain of alternatives that carries two or more long groups is quadratic too, and takes
+  seconds for 10,000 stages. And `a + a * x + b` has two groups, but is as much work as `x`.
 - Some answers are huge. A product of 100 pairs of alternatives has 2^100 groups, and squaring a tag
   doubles the digits of its count. There's no limit unless you pass `max_groups`, and then the call
   fails with `TooManyGroups` and never returns a shorter list. It limits the number of groups, and
@@ -106,7 +107,7 @@ These hold for every call that returns an answer or fails.
 - No listed group contains another, the smallest come first, and a set of sources is enough for the
   result exactly when it contains a listed group.
 - `sufficient_groups` never lists more than `max_groups`. It fails only if that's given, and the
-  result has more derivations than that.
+  result has more derivations than that. A result with just one group only fails if it's 0.
 - `sources` lists just those that some derivation uses, once each, in the order they were first
   tagged.
 - A source is indispensable exactly when every derivation uses it.
@@ -126,7 +127,8 @@ Where the proofs stop:
   ends without a panic needs the same of `confidence_of`.
 - The code is generic, and its proofs are checked for the uses in this folder: labels that are Ints
   or the demo's feeds, and the semirings and closures that are passed here. `evaluate` and
-  `evaluate_all` are also proved for a semiring of which nothing is known.
+  `evaluate_all` are also proved for a semiring of which nothing is known. Text labels are only
+  tested, since the proofs about groups don't yet go through for them.
 
 ## What's only tested
 Generated pipelines are compared with a model that lists every derivation, and with one that writes

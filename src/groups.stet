@@ -13,8 +13,8 @@ pub type TooManyGroups = families.TooManyGroups
 // the empty group.
 //
 // A short expression can have more groups than memory can hold. With `max_groups`, this fails if
-// the result has more than that many. It may also fail if a part has, or if a product has to try
-// more pairs than that.
+// the result has more than that many. If it has two or more, it may also fail if a part has too
+// many, or if a product has to try more pairs than that.
 pub fn Graph.sufficient_groups(self, tag: Tag, max_groups: Size? = none) -> List<Set<Label>>
     fails TooManyGroups {
   require @has(tag)
@@ -48,8 +48,49 @@ pub fn Graph.sufficient_groups(self, tag: Tag, max_groups: Size? = none) -> List
     holds_by_a_derivation(@expression(tag), :only(available))
   }
 
-  family = @family_by(tag, Grouping { max_groups }, label => Family.of([label_sets.set_of(label)]))
+  // One group is found directly, since the result's parts may have any number of them.
+  plan = @plan([tag.part])
+  family = if @only_group(tag.part, plan) is some(group) {
+    Family.of([group])
+  } else {
+    @family_by(tag.part, plan, Grouping { max_groups }, label => Family.of([
+      label_sets.set_of(label),
+    ]))
+  }
+
   family.into_minimal(max_groups)
+}
+
+// Every group has all the indispensable sources. So there's just one exactly when those are enough.
+fn Graph.only_group(self, whole: Part, plan: Plan) -> Set<Label>? {
+  proved require @has_part(whole) and @is_plan_for(plan, [whole])
+  claim if result is some(group) {
+    is_only_group(group, @derivations_of(whole))
+  } else {
+    every group: Set<Label> { not is_only_group(group, @derivations_of(whole)) }
+  }
+
+  needed = try @needed_by(whole, plan)
+  if @is_enough_by(whole, plan, needed, label => needed.has(label)) { needed } else { none }
+}
+
+fn Graph.is_enough_by(
+  self,
+  whole: Part,
+  take plan: Plan,
+  _group: Set<Label>,
+  is_in_group: fn(Label) -> Bool,
+) -> Bool {
+  proved require @has_part(whole) and @is_plan_for(plan, [whole])
+  proved require every label: Label {
+    if try_source(label, is_in_group) is some(is_in) { is_in == _group.has(label) }
+  }
+
+  claim result == any derivation in @derivations_of(whole) { derivation.uses_only(_group) }
+
+  proof survival_is_right(@expression_of(whole), :only(_group), is_in_group)
+  proof holds_by_a_derivation(@expression_of(whole), :only(_group))
+  @value(whole, plan, Survival {}, is_in_group)
 }
 
 data Grouping<Label: Key + Copy + Owned> { max_groups: Size? }
@@ -70,26 +111,28 @@ Grouping<Label: Key + Copy + Owned> is Semiring {
 
 fn Graph.family_by(
   self,
-  tag: Tag,
+  whole: Part,
+  take plan: Plan,
   grouping: Grouping<Label>,
   family_of: fn(Label) -> Family<Label>,
 ) -> Family<Label> fails TooManyGroups {
+  proved require @has_part(whole) and @is_plan_for(plan, [whole])
   proved require every label: Label {
     if try_source(label, family_of) is some(family) {
       is_family_of(:source(label), family) and family.size() <= 1
     }
   }
 
-  claim if succeeds { is_family_of(@expression(tag), result) }
+  claim if succeeds { is_family_of(@expression_of(whole), result) }
   claim if succeeds {
-    result.size() <= @derivations(tag).size
+    result.size() <= @derivations_of(whole).size
   } else {
-    is_over(@derivations(tag).size, grouping.max_groups)
+    is_over(@derivations_of(whole).size, grouping.max_groups)
   }
 
-  proof groups_are_no_more_than_derivations(self, tag.part, grouping, family_of)
-  proof grouping_is_right(@expression(tag), grouping, family_of)
-  @evaluate(tag, grouping, family_of)
+  proof groups_are_no_more_than_derivations(self, whole, grouping, family_of)
+  proof grouping_is_right(@expression_of(whole), grouping, family_of)
+  @value(whole, plan, grouping, family_of)
 }
 
 pub spec fn Derivation.uses_only(self, available: Set<Label>) -> Bool {

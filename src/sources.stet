@@ -87,8 +87,6 @@ pub fn Graph.indispensable(self, tag: Tag) -> Set<Label>? {
     every label: Label {
       needed.has(label) == every derivation in @derivations(tag) { derivation.sources.has(label) }
     }
-  } by {
-    holds_by_a_derivation(@expression(tag), :all_but_one(label))
   }
 
   claim never panics
@@ -104,8 +102,11 @@ fn Graph.needed_by(self, whole: Part, take plan: Plan) -> Set<Label>? {
   claim (result is none) == (@derivations_of(whole).size == 0)
   claim if result is some(needed) {
     every label: Label {
-      needed.has(label) != @expression_of(whole).holds(:all_but_one(label))
+      needed.has(label)
+        == every derivation in @derivations_of(whole) { derivation.sources.has(label) }
     }
+  } by {
+    holds_by_a_derivation(@expression_of(whole), :all_but_one(label))
   }
 
   sources = @sources_in(plan.order)

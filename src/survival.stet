@@ -50,7 +50,7 @@ fn Graph.survivors_by(
 
   claim result.size == tags.size
   claim every i, tag in tags { result[i] == @expression(tag).holds(:all_but(_withdrawn)) } by {
-    survival_is_right(@expression(tag), _withdrawn, is_kept)
+    survival_is_right(@expression(tag), :all_but(_withdrawn), is_kept)
   }
 
   @evaluate_all(tags, Survival {}, is_kept)
@@ -117,14 +117,14 @@ proof fn allows_a_pairing<Label: Key + Copy + Owned>(
 
 proof fn survival_is_right<Label: Key + Copy + Owned>(
   expression: Expression<Label>,
-  withdrawn: Set<Label>,
+  supply: Supply<Label>,
   is_kept: fn(Label) -> Bool,
 ) {
   require every label: Label {
-    if try_source(label, is_kept) is some(kept) { kept != withdrawn.has(label) }
+    if try_source(label, is_kept) is some(kept) { kept == supply.has(label) }
   }
 
   claim if expression.computed(Survival {}, is_kept) is some(survives) {
-    survives == expression.holds(:all_but(withdrawn))
+    survives == expression.holds(supply)
   }
 }
