@@ -15,6 +15,7 @@ fn Graph.cheapest_uses(
 ) -> Map<Label, Nat> {
   proved require @has_part(whole) and are_in_order(parts)
   proved require every part: Part { parts.has(part) == @contains(whole, part) }
+  proved require every part in parts { costs.has(part) }
   proved require every part, cost in costs {
     cost.amount() == @expression_of(part).least_cost(_cost_of)
   }
@@ -52,6 +53,8 @@ fn Graph.cheapest_uses(
       :zero | :one => {}
       :source(label) => sources.push((label, uses))
       :sum(a, b) => {
+        // Both operands are parts of the whole too, so their costs are known.
+        prove costs.has(a) and costs.has(b)
         cheaper = if costs[b].is_less_than(costs[a]) { b } else { a }
         prove every label: Label {
           @cheapest_count(part, label, _cost_of) == @cheapest_count(cheaper, label, _cost_of)

@@ -87,6 +87,7 @@ fn Graph.least_costs(
     if try_source(label, exact_cost_of) is some(cost) { cost.amount() == _cost_of(label) }
   }
 
+  claim every part in parts { result.has(part) }
   claim every part, cost in result {
     cost.amount() == @expression_of(part).least_cost(_cost_of)
   } by {
