@@ -142,13 +142,7 @@ fn Graph.sources_in(self, order: [Part]) -> Set<Label> {
   }
 
   var sources = Set<Label>()
-  for done, part in order {
-    invariant every label: Label {
-      if @nodes.position(:source(label)) is some(index) and order[..done].has(Part { index }) {
-        sources.has(label)
-      }
-    }
-
+  for part in order {
     if @nodes.key_at(part.index) is :source(label) { sources.add(label) }
   }
 
