@@ -37,6 +37,9 @@ fn check_few_groups(edit graph: Graph<Int>, rows: [Tag], sum: Tag, product: Tag)
   check("the groups of any row with all rows", group_sizes(graph, any_and_all) == [row_count])
 
   backup = graph.source(-1)
+  or_backup = graph.plus(any_and_all, backup)
+  check("the groups of that or a backup", group_sizes(graph, or_backup) == [1, row_count])
+
   backed_up = rows.map(row => graph.plus(row, backup))
   total = graph.product(backed_up)
   check("the groups of rows with a backup", group_sizes(graph, total) == [1, row_count])

@@ -11,12 +11,20 @@ fn group_sizes(graph: Graph<Int>, tag: Tag) -> List<Int> {
   tasks.isolated(limits: limits, () => graph.sufficient_groups(tag).map(group => group.size))
 }
 
+// A result with one group doesn't find those of its parts, so this also tries it beside another.
+fn expect_one_group(edit graph: Graph<Int>, tag: Tag, size: Int) {
+  expect group_sizes(graph, tag) == [size]
+  estimate = graph.source(-100)
+  either = graph.plus(tag, estimate)
+  expect group_sizes(graph, either) == [1, size]
+}
+
 test "any of the rows, joined to all of them, is one group" {
   var graph = Graph<Int>.new()
   rows = List.filled_by(2000, row => graph.source(row))
   sides = [graph.sum(rows), graph.product(rows)]
   joined = graph.product(sides)
-  expect group_sizes(graph, joined) == [2000]
+  expect_one_group(edit graph, joined, 2000)
 }
 
 test "rows that each have an optional detail are one group" {
@@ -27,7 +35,7 @@ test "rows that each have an optional detail are one group" {
     tag = graph.product(factors)
   }
 
-  expect group_sizes(graph, tag) == [20_000]
+  expect_one_group(edit graph, tag, 20_000)
 }
 
 // Each stage has a row and a detail of its own. The other sources are the same for all stages.
@@ -72,7 +80,7 @@ test "a product doesn't fill in the groups that it's going to drop" (
 
   var labels = Set.of([label_of(:settings, 0)])
   for stage in 0..stages { labels.extend(needed.map(input => label_of(input, stage))) }
-  expect group_sizes(graph, joined) == [labels.size]
+  expect_one_group(edit graph, joined, labels.size)
 }
 
 test "rows that could each come from a backup have two groups" {
