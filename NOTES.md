@@ -22,7 +22,8 @@ None.
 
 ## Other rules
 - Confidence is the best derivation's, and not the chance that some derivation holds.
-- A group is "smallest" if it has no source to spare. Those with the fewest sources are listed first.
+- A group is "smallest" if it has no source to spare. Those with the fewest sources are listed
+  first.
 - A source that's used twice counts twice: `a * a` pays for `a` twice, and `a + a` has two
   derivations.
 - If several steps of an evaluation fail, any of them may be the one that's reported. A step whose
@@ -32,8 +33,8 @@ None.
 - A graph's tags are equal if they were built the same way, apart from steps with zero and one. So
   `a * b` and `b * a` are different tags. Two graphs may give one expression different tags.
 - Labels of different types are different sources, so a `Graph<Int>` refuses a `Graph<u8>`'s tags.
-- A result with no derivation has a count and a confidence of 0, no groups, and none for its cheapest
-  derivation and its indispensable sources.
+- A result with no derivation has a count and a confidence of 0, no groups, and none for its
+  cheapest derivation and its indispensable sources.
 - A cost may be negative. Of two alternatives that cost the same, the first is the cheapest.
 - A function that values labels is called once for each source of the result, in no promised order.
 - Groups of the same size, and the labels in a set, come in no promised order.

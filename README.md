@@ -32,17 +32,18 @@ demo/main.stet asks more questions, with its own type of label and its own semir
 A `Graph` holds the expressions of many results, and stores each common part once. A `Tag` is a
 value of 16 bytes to keep beside a row.
 
-**A graph refuses a tag that it didn't make:** `has(tag)` is false, and every other call panics. Zero
-and one belong to every graph, and the tags that were made before a copy belong to both. Another
-graph's tag may also be accepted if this one has built the very same expression. The check compares
-64-bit fingerprints, so it can miss, by a chance of about 1 in 10^19 for each part of the expression.
-They aren't cryptographic, and don't stop someone who picks labels in order to fool them.
+**A graph refuses a tag that it didn't make:** `has(tag)` is false, and every other call panics.
+Zero and one belong to every graph, and the tags that were made before a copy belong to both.
+Another graph's tag may also be accepted if this one has built the very same expression. The check
+compares 64-bit fingerprints, so it can miss, by a chance of about 1 in 10^19 for each part of the
+expression. They aren't cryptographic, and don't stop someone who picks labels in order to fool
+them.
 
-**A label** is a value that can be a Map's key and is `Fingerprinted`. Text, numbers, and the tuples,
-lists, variants and `data` records that are made of them need nothing more. A record with private
-fields needs the line `Row is Fingerprinted { may read }`, which mustn't skip a field. Any other type
-that's `Bytes`, such as a date, is told apart by its bytes. Generic code that calls `source` has to
-ask for the trait too.
+**A label** is a value that can be a Map's key and is `Fingerprinted`. Text, numbers, and the
+tuples, lists, variants and `data` records that are made of them need nothing more. A record with
+private fields needs the line `Row is Fingerprinted { may read }`, which mustn't skip a field. Any
+other type that's `Bytes`, such as a date, is told apart by its bytes. Generic code that calls
+`source` has to ask for the trait too.
 
 | To build | Call |
 |-|-|
@@ -72,19 +73,19 @@ A question visits each part of its tag once, however deep it is, and nothing els
 sum or a product of a million sources, each takes about a second or less. For many results that
 share parts, `survivors` and `evaluate_all` visit those parts once for all of them.
 
-- `indispensable` takes about half a second on 100,000 rows' shares of a total, or on the stages of a
-  100,000-day running product. It's still quadratic where many parts use a long one, since each use
-  costs a step for every 4,096 of its sources: a million shares take 20 seconds.
+- `indispensable` takes about half a second on 100,000 rows' shares of a total, or on the stages of
+  a 100,000-day running product. It's still quadratic where many parts use a long one, since each
+  use costs a step for every 4,096 of its sources: a million shares take 20 seconds.
 - `indispensable` can also take a lot of memory if many long parts are each used early and again
   late. The stages of a million-day product take 6 GB if they're added from the latest. And 100,000
   shares of two totals with interleaved sources take over 4 GB if they're both added and multiplied.
-- `sufficient_groups` first finds the indispensable sources, whatever the limit. If those are enough,
-  they're the one group, so such a result takes about as long as `indispensable`.
+- `sufficient_groups` first finds the indispensable sources, whatever the limit. If those are
+  enough, they're the one group, so such a result takes about as long as `indispensable`.
 - For a result with two or more groups, it goes on to find the groups of every part, so a short
-  answer can be slow. A million rows that each have the same backup take a few seconds. But it copies
-  a shared part's groups for each use, so `s + estimate` takes 7 seconds if s is the sum of 20,000
-  shares. A chain of alternatives that carries two or more long groups is quadratic too, and takes
-  seconds for 10,000 stages. And `a + a * x + b` has two groups, but is as much work as `x`.
+  answer can be slow. A million rows that each have the same backup take a few seconds. But it
+  copies a shared part's groups for each use, so `s + estimate` takes 7 seconds if s is the sum of
+  20,000 shares. A chain of alternatives that carries two or more long groups is quadratic too, and
+  takes seconds for 10,000 stages. And `a + a * x + b` has two groups, but is as much work as `x`.
 - Some answers are huge. A product of 100 pairs of alternatives has 2^100 groups, and squaring a tag
   doubles the digits of its count. There's no limit unless you pass `max_groups`, and then the call
   fails with `TooManyGroups` and never returns a shorter list. It limits the number of groups, and
@@ -147,5 +148,5 @@ each expression out in full. test/large.stet tries a million sources, and test/s
 - the time and memory that a question takes.
 
 ## What's checked on every call
-A call panics if `has` is false for a tag, or if a confidence isn't from 0 to 1. The tests pass such a
-tag to every call that takes one, and such a confidence to `confidence` and to `evaluate`.
+A call panics if `has` is false for a tag, or if a confidence isn't from 0 to 1. The tests pass such
+a tag to every call that takes one, and such a confidence to `confidence` and to `evaluate`.

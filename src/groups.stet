@@ -50,12 +50,11 @@ pub fn Graph.sufficient_groups(self, tag: Tag, max_groups: Size? = none) -> List
 
   // One group is found directly, since the result's parts may have any number of them.
   plan = @plan([tag.part])
+  grouping = Grouping<Label> { max_groups }
   family = if @only_group(tag.part, plan) is some(group) {
     Family.of([group])
   } else {
-    @family_by(tag.part, plan, Grouping { max_groups }, label => Family.of([
-      label_sets.set_of(label),
-    ]))
+    @family_by(tag.part, plan, grouping, label => Family.of([label_sets.set_of(label)]))
   }
 
   family.into_minimal(max_groups)
