@@ -19,6 +19,12 @@ None.
 10. A tag is answered as the result that it was made for, or is refused. Tags of different
     expressions aren't equal, whichever graphs made them. README.md gives the chance of a miss.
 11. A result with one sufficient group is never said to have too many, unless the limit is 0.
+12. A loaded result stands for exactly the expression that was saved, whatever else the graph holds.
+13. A load happens whole or not at all, and no earlier tag changes its meaning.
+14. Saved bytes hold no source that the saved results don't use.
+15. No bytes make a load panic, take time or memory out of proportion to their size, or break any of
+    these rules.
+16. Bytes that any version has saved load in every later version.
 
 ## Other rules
 - Confidence is the best derivation's, and not the chance that some derivation holds.
@@ -45,3 +51,9 @@ None.
 - In a formula, zero and one are `#zero` and `#one`. A label is quoted, as in JSON, if it's empty,
   begins with `#` or `"`, has a space at either end, or has `+`, `*`, a control character or
   unbalanced parentheses.
+- Saving fails with `UnsavableLabel` if a label that the results use wouldn't read back as itself,
+  since it would load as another source or not at all.
+- A save's check is tested before its form, so a later form that's damaged is `not_a_save`. Labels
+  are only said not to fit if the rest is in order.
+- Bytes that were made by hand to pass the check load as their steps would build, even if they
+  repeat a sum or a product, have a step with zero or one, or have a part that no result uses.
