@@ -1,4 +1,5 @@
-// Passes a tag to each call that takes one, and says whether it was refused.
+// Passes a tag to each call that takes one, and says whether it was refused. `save` asks more of a
+// label, so saving.tests tries that one.
 
 import provenance { Graph, Survival, Tag }
 import runtime
