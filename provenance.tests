@@ -85,3 +85,25 @@ test "the values held don't grow with the number of stages" (
   // A stage has five inputs. This leaves room for all the values of two stages.
   expect graph.most_values_held(total) <= 2 * (5 + stage.joins.size)
 }
+
+test "steps that no save would hold are built as a pipeline's are" {
+  excerpt = Excerpt<Int> {
+    steps: [
+      :zero,
+      :one,
+      :source(7),
+      :sum(2, 0),
+      :product(1, 2),
+      :product(2, 0),
+      :sum(2, 2),
+      :sum(3, 4),
+    ],
+    results: [3, 4, 5, 6, 7],
+  }
+
+  var graph = Graph<Int>.new()
+  loaded = graph.load(excerpts.encode(excerpt))
+  seven = graph.source(7)
+  twice = graph.plus(seven, seven)
+  expect loaded == [seven, seven, Tag.zero(), twice, twice] and graph.part_count() == 2
+}

@@ -1,10 +1,13 @@
 // Generated pipelines, and a plain model of them that lists every derivation. The model is written
 // from the spec's words, and calls nothing in the package.
 
+import bytes { Bytes }
 import provenance { Graph, Tag }
 
 // With so few sources, derivations often overlap.
 pub type Source = a | b | c | d | e
+
+pub Source is Bytes
 
 // A step makes one result. Its numbers pick earlier results, counting back from the latest.
 pub type Step = zero | one | source(Source) | plus(u8, u8) | times(u8, u8)
