@@ -1,0 +1,65 @@
+// Saves and loads large results, and many small ones in a large graph. Each job is promised within
+// 10 seconds.
+
+import provenance { Graph }
+
+data WrongAnswer { question: Text }
+data SlowJob { job: Text, took: Duration }
+
+fn check(question: Str, is_right: Bool) {
+  if not is_right { fail WrongAnswer { question } }
+}
+
+fn promptly<Answer, E>(job: Str, run: fn() -> Answer fails E) -> Answer fails E | SlowJob {
+  start = Clock.monotonic()
+  answer = run()
+  took = Clock.monotonic() - start
+  if took >= 10s { fail SlowJob { job, took } }
+  answer
+}
+
+fn check_shares() {
+  var graph = Graph<Text>.new(), later = Graph<Text>.new()
+  rows = List.filled_by(100_000, row => graph.source("r{row}"))
+  total = graph.product(rows)
+  shares = rows.map(row => graph.times(row, total))
+
+  saved = promptly("saving the shares", () => graph.save(shares))
+  check("the size of the saved shares", saved.size < 10_000_000)
+  loaded = promptly("loading the shares", () => later.load(saved))
+  check("the parts of the shares", later.part_count() == 299_999)
+
+  // Every part was saved, so each has its old place.
+  check("the tags of the shares", loaded == shares)
+}
+
+fn graph_with_loaded_sum() -> Graph<Text> {
+  var graph = Graph<Text>.new(), later = Graph<Text>.new()
+  rows = List.filled_by(1_000_000, row => graph.source("r{row}"))
+  sum = graph.sum(rows)
+
+  saved = promptly("saving the sum", () => graph.save([sum]))
+  loaded = promptly("loading the sum", () => later.load(saved))
+  check("the loaded sum", loaded == [sum] and later.part_count() == 1_999_999)
+  later
+}
+
+fn saved_fix(row: Int) -> List<u8> {
+  var graph = Graph<Text>.new()
+  sources = [graph.source("r{row}"), graph.source("fix{row}")]
+  fixed = graph.product(sources)
+  graph.save([fixed])
+}
+
+fn check_small_saves(take graph: Graph<Text>) {
+  fixes = List.filled_by(10_000, row => saved_fix(row))
+  loaded = promptly("loading the fixes", () => fixes.map(saved => graph.load(saved)))
+  check("the parts with the fixes", graph.part_count() == 2_019_999)
+  saved_again = promptly("saving the fixes", () => loaded.map(tags => graph.save(tags)))
+  check("the bytes of the fixes", saved_again == fixes)
+}
+
+fn main() {
+  check_shares()
+  check_small_saves(graph_with_loaded_sum())
+}
