@@ -24,11 +24,20 @@ pub fn Graph.load<Label: Key + Copy + Owned + Fingerprinted + Bytes<Anywhere>>(
   edit self,
   saved: [u8],
 ) -> List<Tag> fails LoadError {
+  claim if fails { identical(self, old self) }
+  claim if succeeds {
+    every tag in result { @has(tag) }
+  }
+
+  claim @extends(old self) and @keeps_sources_in_place(old self)
+
   @build(excerpts.decode<Label>(saved))
 }
 
 // The parts stay in the order they were made, since `sources` and `formula` go by that.
 fn Graph.excerpt(self, results: [Part]) -> Excerpt<Label> {
+  proved require every whole in results { @has_part(whole) }
+
   var steps = List<Step<Label>>(), positions = Map<Part, Size>()
   for part in operands_first(@count_uses(results).keys()) {
     positions[part] = steps.size
@@ -49,8 +58,17 @@ fn Graph.build<Label: Key + Copy + Owned + Fingerprinted>(
   edit self,
   excerpt: Excerpt<Label>,
 ) -> List<Tag> {
+  claim every tag in result { @has(tag) }
+  claim @extends(old self) and @keeps_sources_in_place(old self)
+  claim never panics
+  claim terminates
+
   var tags = List<Tag>()
-  for step in excerpt.steps {
+  for done, step in excerpt.steps {
+    invariant @extends(old self) and @keeps_sources_in_place(old self)
+    invariant tags.size == done
+    invariant every tag in tags { @has(tag) }
+
     tags.push(match step {
       :zero => Tag.zero()
       :one => Tag.one()
@@ -61,4 +79,11 @@ fn Graph.build<Label: Key + Copy + Owned + Fingerprinted>(
   }
 
   excerpt.results.map(at => tags[at])
+}
+
+// Whether each source of an earlier graph is where it was, so that any others come after them.
+pub spec fn Graph.keeps_sources_in_place(self, earlier: Graph<Label>) -> Bool {
+  every label: Label {
+    if earlier.place_of(label) >= 0 { @place_of(label) == earlier.place_of(label) }
+  }
 }
