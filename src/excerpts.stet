@@ -85,3 +85,9 @@ fn Excerpt.repeats_a_label(self) -> Bool {
 
   false
 }
+
+pub spec fn Excerpt.has_distinct_labels(self) -> Bool {
+  every j in 0..@steps.size {
+    every i in 0..j { @steps[j] is not :source(_) or @steps[i] != @steps[j] }
+  }
+}

@@ -95,11 +95,12 @@ pub spec fn Graph.stores_only(self, tag: Tag, earlier: Graph<Label>) -> Bool {
   @part_count() == earlier.part_count() + if earlier.has(tag) { 0 } else { 1 }
 }
 
-// A node's operands come before it, and neither is zero.
+// A node's operands come before it, and neither is zero. Nor is a product's ever one.
 spec fn has_valid_operands<Label: Key + Copy + Owned>(node: Node<Label>, index: Int) -> Bool {
   match node {
     :zero | :one | :source(_) => true
-    :sum(a, b) | :product(a, b) => 0 < a.index < index and 0 < b.index < index
+    :sum(a, b) => 0 < a.index < index and 0 < b.index < index
+    :product(a, b) => 1 < a.index < index and 1 < b.index < index
   }
 }
 
