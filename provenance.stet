@@ -18,6 +18,7 @@ part src/sources
 part src/groups
 part src/formula
 part src/saving
+part src/saved_meaning
 
 import ./src/fingerprints
 

@@ -35,12 +35,21 @@ UnsavableLabel is Shown {
 
 pub fn encode<Label: Key + Copy + Owned + Bytes<Anywhere>>(excerpt: Excerpt<Label>) -> List<u8>
     fails UnsavableLabel {
+  claim if succeeds { spells(result, excerpt) }
+
   body = Body { excerpt: excerpt.relabeled(label => encode_label(label)) }
+  prove body.holds(excerpt)
   frames.around(bytes.encode(body))
 }
 
 pub fn decode<Label: Key + Copy + Owned + Bytes<Anywhere>>(saved: [u8]) -> Excerpt<Label>
     fails LoadError {
+  claim every excerpt: Excerpt<Label> {
+    if spells(saved, excerpt) and have_distinct_labels(excerpt.steps) {
+      succeeds and result == excerpt
+    }
+  }
+
   body = bytes.try_decode<Body>(frames.body_of(saved)) else fail :not_a_save
   excerpt = body.excerpt.relabeled(written => decode_label<Label>(written))
   if excerpt.repeats_a_label() { fail :labels_dont_fit }
@@ -49,6 +58,8 @@ pub fn decode<Label: Key + Copy + Owned + Bytes<Anywhere>>(saved: [u8]) -> Excer
 
 fn encode_label<Label: Key + Copy + Owned + Bytes<Anywhere>>(label: Label) -> List<u8>
     fails UnsavableLabel {
+  claim if succeeds { reads_as(result, label) }
+
   var written = List<u8>()
   bytes.encode_deep_to(label, edit written) catch TooDeep(_) { fail UnsavableLabel {} }
 
@@ -78,16 +89,52 @@ fn Excerpt.relabeled<Label: Key + Copy + Owned, Other: Key + Copy + Owned, E>(
 }
 
 fn Excerpt.repeats_a_label(self) -> Bool {
+  claim result != have_distinct_labels(@steps)
+
   var seen = Set<Label>()
-  for step in @steps {
+  for done, step in @steps {
+    invariant every label: Label { seen.has(label) == @steps[..done].has(:source(label)) }
+    invariant have_distinct_labels(@steps[..done])
+
     if step is :source(label) and not seen.add(label) { return true }
   }
 
   false
 }
 
-pub spec fn Excerpt.has_distinct_labels(self) -> Bool {
-  every j in 0..@steps.size {
-    every i in 0..j { @steps[j] is not :source(_) or @steps[i] != @steps[j] }
+pub spec fn have_distinct_labels<Label: Key + Copy + Owned>(steps: [Step<Label>]) -> Bool {
+  every j in 0..steps.size {
+    every i in 0..j { steps[j] is not :source(_) or steps[i] != steps[j] }
   }
+}
+
+// Whether these bytes are a save of the excerpt.
+pub spec fn spells<Label: Key + Copy + Owned + Bytes<Anywhere>>(
+  saved: [u8],
+  excerpt: Excerpt<Label>,
+) -> Bool {
+  frames.is_intact(saved) and any body: Body {
+    bytes.spells(frames.inside(saved), body) and body.holds(excerpt)
+  }
+}
+
+spec fn Body.holds<Label: Key + Copy + Owned + Bytes<Anywhere>>(
+  self,
+  excerpt: Excerpt<Label>,
+) -> Bool {
+  @excerpt.results == excerpt.results
+    and @excerpt.steps.size == excerpt.steps.size
+    and every at, step in excerpt.steps {
+      match @excerpt.steps[at] {
+        :zero => step is :zero
+        :one => step is :one
+        :source(written) => step is :source(label) and reads_as(written, label)
+        :sum(a, b) => step == :sum(a, b)
+        :product(a, b) => step == :product(a, b)
+      }
+    }
+}
+
+spec fn reads_as<Label: Key + Copy + Owned + Bytes<Anywhere>>(written: [u8], label: Label) -> Bool {
+  bytes.try_decode<Label>(written) == some(label)
 }

@@ -27,6 +27,8 @@ const head_size = mark.size + 4
 const check_size = 8
 
 pub fn around(body: [u8]) -> List<u8> {
+  claim is_intact(result) and inside(result) == body
+
   var frame = copy mark.bytes
   frame.put_le32(current_form)
   frame.extend(body)
@@ -35,6 +37,9 @@ pub fn around(body: [u8]) -> List<u8> {
 }
 
 pub fn body_of(frame: [u8]) -> [u8] fails LoadError {
+  claim succeeds == is_intact(frame)
+  claim if succeeds { result == inside(frame) }
+
   end = frame.size - check_size
   if end < head_size or not frame.starts_with(mark) { fail :not_a_save }
   if frame.load_le64(end) != xxh.xxh64(frame[..end]) { fail :not_a_save }
@@ -43,4 +48,17 @@ pub fn body_of(frame: [u8]) -> [u8] fails LoadError {
   if form > current_form { fail :later_form(form) }
   if form != current_form { fail :not_a_save }
   frame[head_size..end]
+}
+
+// Whether this is a frame of the current form, with the right check.
+pub spec fn is_intact(frame: [u8]) -> Bool {
+  end = frame.size - check_size
+  end >= head_size
+    and frame.starts_with(mark)
+    and frame.load_le32(mark.size) == current_form
+    and frame.load_le64(end) == xxh.xxh64_spec(frame[..end], 0)
+}
+
+pub spec fn inside(frame: [u8]) -> [u8] {
+  if frame.size >= head_size + check_size { frame[head_size..frame.size - check_size] } else { [] }
 }

@@ -3,7 +3,7 @@
 part of provenance
 
 import bytes { Anywhere, Bytes }
-import ./excerpts { Excerpt, Step }
+import ./excerpts { Excerpt, Step, have_distinct_labels }
 import ./frames
 
 pub type LoadError = frames.LoadError
@@ -14,6 +14,7 @@ pub type UnsavableLabel = excerpts.UnsavableLabel
 pub fn Graph.save<Label: Key + Copy + Owned + Bytes<Anywhere>>(self, tags: [Tag]) -> List<u8>
     fails UnsavableLabel {
   require tags.all(tag => @has(tag))
+  claim if succeeds { @is_saved_as(tags, result) }
 
   excerpts.encode(@excerpt(tags.map(tag => tag.part)))
 }
@@ -30,6 +31,22 @@ pub fn Graph.load<Label: Key + Copy + Owned + Fingerprinted + Bytes<Anywhere>>(
   }
 
   claim @extends(old self) and @keeps_sources_in_place(old self)
+
+  // A save always loads, as the expressions that were saved, and only adds their sources.
+  claim every saver: Graph<Label> {
+    every tags: List<Tag> {
+      if saver.is_saved_as(tags, saved) {
+        succeeds
+          and result.size == tags.size
+          and every i, tag in tags { @expression(result[i]) == saver.expression(tag) }
+          and every label: Label {
+            if @place_of(label) != (old self).place_of(label) {
+              saver.is_used_by(label, tags.map(tag => tag.part))
+            }
+          }
+      }
+    }
+  }
 
   @build(excerpts.decode<Label>(saved))
 }
@@ -60,10 +77,7 @@ fn Graph.excerpt(self, results: [Part]) -> Excerpt<Label> {
     })
   }
 
-  prove every at in 0..steps.size { built_by(steps, at) == @expression_of(parts[at]) } by {
-    steps_build_their_parts(self, steps, parts, at)
-  }
-
+  proof steps_are_faithful(self, results, parts, steps)
   Excerpt { steps, results: results.map(whole => positions[whole]) }
 }
 
@@ -77,6 +91,10 @@ fn Graph.build<Label: Key + Copy + Owned + Fingerprinted>(
     @has(tag) and @expression(tag) == built_by(excerpt.steps, excerpt.results[i])
   }
 
+  claim every label: Label {
+    @place_of(label) == (old self).place_of(label) or excerpt.steps.has(:source(label))
+  }
+
   claim @extends(old self) and @keeps_sources_in_place(old self)
   claim never panics
   claim terminates
@@ -84,6 +102,10 @@ fn Graph.build<Label: Key + Copy + Owned + Fingerprinted>(
   var tags = List<Tag>()
   for done, step in excerpt.steps {
     invariant @extends(old self) and @keeps_sources_in_place(old self)
+    invariant every label: Label {
+      @place_of(label) == (old self).place_of(label) or excerpt.steps.has(:source(label))
+    }
+
     invariant tags.size == done
     invariant every at, tag in tags {
       @has(tag) and @expression(tag) == built_by(excerpt.steps, at)
@@ -99,87 +121,4 @@ fn Graph.build<Label: Key + Copy + Owned + Fingerprinted>(
   }
 
   excerpt.results.map(at => tags[at])
-}
-
-// Whether each source of an earlier graph is where it was, so that any others come after them.
-pub spec fn Graph.keeps_sources_in_place(self, earlier: Graph<Label>) -> Bool {
-  every label: Label {
-    if earlier.place_of(label) >= 0 { @place_of(label) == earlier.place_of(label) }
-  }
-}
-
-// The expression that a step builds.
-spec fn built_by<Label: Key + Copy + Owned>(steps: [Step<Label>], at: Int) -> Expression<Label> {
-  decreases at
-
-  if not 0 <= at < steps.size { return :zero }
-  match steps[at] {
-    :zero => :zero
-    :one => :one
-    :source(label) => :source(label)
-    :sum(a, b) | :product(a, b) if a >= at or b >= at => :zero
-    :sum(a, b) => built_by(steps, a).plus(built_by(steps, b))
-    :product(a, b) => built_by(steps, a).times(built_by(steps, b))
-  }
-}
-
-// Whether the excerpt builds the results, from just their own sources.
-spec fn Graph.is_excerpt(self, excerpt: Excerpt<Label>, results: [Part]) -> Bool {
-  excerpt.results.size == results.size
-    and (every i, whole in results {
-      built_by(excerpt.steps, excerpt.results[i]) == @expression_of(whole)
-    })
-    and excerpt.has_distinct_labels()
-    and every step in excerpt.steps {
-      if step is :source(label) {
-        @nodes.position(:source(label)) is some(index) and @is_needed(Part { index }, results)
-      }
-    }
-}
-
-// Whether the step is the node of the part at this position, with its operands renumbered.
-spec fn Graph.is_step_for(self, step: Step<Label>, parts: [Part], at: Int) -> Bool {
-  0 <= at < parts.size and @has_part(parts[at]) and match @nodes.key_at(parts[at].index) {
-    :zero => step is :zero
-    :one => step is :one
-    :source(label) => step == :source(label)
-    :sum(a, b) => step is :sum(i, j) and i < at and j < at and parts[i] == a and parts[j] == b
-    :product(a, b) =>
-      step is :product(i, j) and i < at and j < at and parts[i] == a and parts[j] == b
-  }
-}
-
-proof fn operands_come_first<Label: Key + Copy + Owned>(
-  graph: Graph<Label>,
-  results: [Part],
-  parts: [Part],
-  at: Int,
-) {
-  require 0 <= at < parts.size, are_in_order(parts)
-  require every part: Part { parts.has(part) == graph.is_needed(part, results) }
-  claim graph.has_part(parts[at])
-  claim if graph.nodes.key_at(parts[at].index) is :sum(a, b) | :product(a, b) {
-    parts[..at].has(a) and parts[..at].has(b)
-  }
-
-  if results.first_where(whole => graph.contains(whole, parts[at])) is some(whole) {
-    contains_operands(graph, whole, parts[at])
-  }
-}
-
-proof fn steps_build_their_parts<Label: Key + Copy + Owned>(
-  graph: Graph<Label>,
-  steps: [Step<Label>],
-  parts: [Part],
-  at: Int,
-) {
-  require 0 <= at < steps.size
-  require every each in 0..steps.size { graph.is_step_for(steps[each], parts, each) }
-  decreases at
-  claim built_by(steps, at) == graph.expression_of(parts[at])
-
-  if steps[at] is :sum(a, b) | :product(a, b) {
-    steps_build_their_parts(graph, steps, parts, a)
-    steps_build_their_parts(graph, steps, parts, b)
-  }
 }
