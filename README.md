@@ -68,6 +68,83 @@ other type that's `Bytes`, such as a date, is told apart by its bytes. Generic c
 one have to act as they do in arithmetic. No other law is needed, because operands are never
 reordered or regrouped.
 
+## Saving and loading
+A graph and its tags last for one run. To keep some results, `save(tags)` gives bytes, and
+`load(saved)` builds them in any graph. It returns a tag for each, in the order they were saved, so
+keep a row's place in that list, and not its tag. You read and write the files.
+
+```stet
+import acme/provenance { Graph }
+import io
+
+fn main() {
+  var graph = Graph<Text>.new()
+  (orders, east, west) = (graph.source("orders"), graph.source("east"), graph.source("west"))
+  in_stock = graph.plus(east, west)
+  ships = graph.times(orders, in_stock)
+  io.save("monday.saved", graph.save([ships, east]))
+}
+```
+
+Weeks later, another run asks about a withdrawal.
+
+```stet
+import acme/provenance { Graph }
+import io
+
+fn main() {
+  var graph = Graph<Text>.new()
+  results = graph.load(io.read("monday.saved"))
+  Console.print("{graph.survivors(results, Set<Text>.of(["east"]))}")  // [true, false]
+}
+```
+
+The bytes hold each part of those results once, in the order they were made, and nothing else of the
+graph. They load in later builds of your program, and in later versions of this package. As with any
+saved type, Stet asks for a `stet accept` before you release a program that saves or loads.
+
+**To combine runs,** load each one's bytes into the same graph. A loaded tag is the one that
+building the expression there would give, so equal labels are one source, and loading twice adds
+nothing. The graph's sources keep their order, and the new ones follow in the saving graph's.
+
+```stet
+monday = graph.load(io.read("monday.saved"))
+tuesday = graph.load(io.read("tuesday.saved"))
+on_either_day = graph.plus(monday[0], tuesday[0])
+```
+
+**To shrink a graph,** load the results that you still need into a new one. Then use the new tags,
+and drop the old graph. Every question has the answer that it had.
+
+```stet
+var smaller = Graph<Text>.new()
+kept = smaller.load(graph.save(needed))
+```
+
+**A load that fails leaves the graph as it was.** Its `LoadError` can be shown, and is one of these.
+
+| Case | What's wrong |
+|-|-|
+| `:not_a_save` | The bytes aren't a save, or were cut short, added to or changed |
+| `:later_form(number)` | They're in a form that only a later version of this package knows |
+| `:labels_dont_fit` | A label can't be read as this graph's type, or two would be read as one |
+
+The check for damage is a 64-bit XXH64, which misses a change by a chance of about 1 in 10^19. It
+isn't a signature, so anyone can write bytes that pass. Those only add what a pipeline could, but
+that may be false, or a short result that's too large to `count`.
+
+**A label that's saved or loaded has to be `Bytes`** (`import bytes { Bytes }`). Text, numbers, and
+tuples and lists of them already are. Give a record or a variant of your own the line
+`Row is Bytes`.
+- A type's name isn't saved, so it may be renamed, and types that are written alike aren't told
+  apart. An `OrderId { number: 7 }` loads as a `RefundId { number: 7 }`, a Text as a `List<u8>`, and
+  an Int as a u8 if it fits, or as a Decimal's units.
+- The names of fields and cases do count. `stet doc SCHEMAS` says how to change a saved type.
+- `save` fails with `UnsavableLabel` if a label wouldn't read back as itself, such as one with a
+  value in a field that its line skips, or one that's nested over 256 levels deep.
+- A label is read by its type's own reader, so a load is only as safe as that.
+  `stet doc BYTES.untrusted` says which types can panic, or take a lot of memory for each byte.
+
 ## Size
 A question visits each part of its tag once, however deep it is, and nothing else in the graph. On a
 sum or a product of a million sources, each takes about a second or less. For many results that
@@ -91,7 +168,9 @@ share parts, `survivors` and `evaluate_all` visit those parts once for all of th
   fails with `TooManyGroups` and never returns a shorter list. It limits the number of groups, and
   not their length or the time.
 - No call has a budget for time or memory. About 35 squarings of a sum exhaust memory in `count`.
-- A graph and its tags last for one run. There's no call to save, load or merge them.
+- `save` takes time for the parts that it saves, and `load` for its bytes, however large the graph
+  is. Each takes about half a second on a sum of a million sources. A sum or a product is saved in
+  about 11 bytes, and a source in about 5 more than its label.
 
 ## What's proved
 These hold for every call that returns an answer or fails.
@@ -118,23 +197,31 @@ These hold for every call that returns an answer or fails.
   exactly when that cost doesn't fit in an Int.
 - `confidence` is that of a real derivation, and none has more, or it's 0 if there's none. That's
   exact, with a derivation's confidences multiplied in the groups that the pipeline gave them.
+- What `save` returns always loads into a graph with the same type of label, whatever that holds.
+  It gives a tag for each result, in order, that stands for exactly the expression that was saved.
+- Saved bytes only hold sources that some derivation of those results uses.
+- Whatever the bytes, a load that fails leaves the graph exactly as it was. After any load, earlier
+  tags keep their meaning, and earlier sources their order, ahead of the new ones.
 
 Given tags that the graph accepts and enough memory, building a tag ends without a panic. So do
 `survives`, `survivors`, `sources`, `indispensable`, `sufficient_groups`, `count`, `cheapest` and
 `confidence`. For `count`, that leaves out running out of stack while big numbers are multiplied.
+So does `load`, for any bytes, if the labels are Texts or Ints.
 
 Where the proofs stop:
 - All that's said of `cheapest` needs a `cost_of` that can't panic on any label. That `confidence`
   ends without a panic needs the same of `confidence_of`.
 - The code is generic, and its proofs are checked for the uses in this folder: labels that are Ints
   or the demo's feeds, and the semirings and closures that are passed here. `evaluate` and
-  `evaluate_all` are also proved for a semiring of which nothing is known. Text labels are only
-  tested, since the proofs about groups don't yet go through for them.
+  `evaluate_all` are also proved for a semiring of which nothing is known. Saving and loading are
+  proved for Text labels. Questions about those are only tested, since the proofs about groups don't
+  yet go through for them.
 
 ## What's only tested
 Generated pipelines are compared with a model that lists every derivation, and with one that writes
-each expression out in full. test/large.stet tries a million sources, and test/shares.stet times
-100,000 shares and stages. Only those tests and examples cover:
+each expression out in full. test/large.stet tries a million sources, test/shares.stet times 100,000
+shares and stages, and test/saves.stet times large and small saves. Only those tests and examples
+cover:
 - that a graph refuses another's tags, and that tags of different expressions from two graphs
   aren't equal;
 - `formula`;
@@ -144,9 +231,15 @@ each expression out in full. test/large.stet tries a million sources, and test/s
   for each source. Those calls are counted for `evaluate`, `evaluate_all`, `cheapest` and
   `confidence`;
 - that a call fails with the very failure that its step gave;
-- that `evaluate`, `evaluate_all` and `formula` end without a panic;
-- the time and memory that a question takes.
+- that `evaluate`, `evaluate_all`, `formula` and `save` end without a panic;
+- that `save` only fails for a label that wouldn't read back, and that its bytes have no sum or
+  product to spare and don't depend on the rest of the graph;
+- that loaded parts keep the saving graph's order, and so give the same `sources` and `formula`;
+- that damaged bytes, a later form and labels that don't fit are each refused with their own error;
+- that the first version's bytes still load;
+- the time and memory that a question takes, and the time of a save or a load.
 
 ## What's checked on every call
 A call panics if `has` is false for a tag, or if a confidence isn't from 0 to 1. The tests pass such
 a tag to every call that takes one, and such a confidence to `confidence` and to `evaluate`.
+`save` reads each label back, and fails unless it gets the same one.
