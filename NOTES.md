@@ -51,8 +51,6 @@ None.
 - In a formula, zero and one are `#zero` and `#one`. A label is quoted, as in JSON, if it's empty,
   begins with `#` or `"`, has a space at either end, or has `+`, `*`, a control character or
   unbalanced parentheses.
-- Saving fails with `UnsavableLabel` if a label that the results use wouldn't read back as itself,
-  since it would load as another source or not at all.
 - A save's check is tested before its form, so a later form that's damaged is `not_a_save`. Labels
   are only said not to fit if the rest is in order.
 - Bytes that were made by hand to pass the check load as their steps would build, even if they
