@@ -1,7 +1,10 @@
 # Notes
 
 ## Open questions about the spec
-None.
+- Should a save keep a source that was only used together with a withdrawn one, such as b in `a * b`
+  or `a * b + c` with a withdrawn? The ticket that added withdrawals says that the results' other
+  sources are all saved. But nothing that's saved uses b, so that would break rule 14, and tell
+  whoever gets the bytes of a source that they've no need to know. The rule is kept: b is left out.
 
 ## Rules that must always hold
 1. Evaluating a tag gives exactly the value that computing from the start would have given.
@@ -20,11 +23,15 @@ None.
     expressions aren't equal, whichever graphs made them. README.md gives the chance of a miss.
 11. A result with one sufficient group is never said to have too many, unless the limit is 0.
 12. A loaded result stands for exactly the expression that was saved, whatever else the graph holds.
+    What's saved is what the pipeline would have built, had each withdrawn source been zero.
 13. A load happens whole or not at all, and no earlier tag changes its meaning.
 14. Saved bytes hold no source that the saved results don't use.
 15. No bytes make a load panic, take time or memory out of proportion to their size, or break any of
     these rules.
 16. Bytes that any version has saved load in every later version.
+17. A result that's saved with a withdrawal loads with exactly those of its derivations that avoid
+    every withdrawn source.
+18. Saved bytes hold no withdrawn source.
 
 ## Other rules
 - Confidence is the best derivation's, and not the chance that some derivation holds.
@@ -55,3 +62,4 @@ None.
   are only said not to fit if the rest is in order.
 - Bytes that were made by hand to pass the check load as their steps would build, even if they
   repeat a sum or a product, have a step with zero or one, or have a part that no result uses.
+- Parts that a withdrawal makes equal are saved once, in the place of the first of them.
