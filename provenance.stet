@@ -17,6 +17,7 @@ part src/confidence
 part src/sources
 part src/groups
 part src/formula
+part src/remains
 part src/saving
 part src/saved_meaning
 

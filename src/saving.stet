@@ -9,14 +9,22 @@ import ./frames
 pub type LoadError = frames.LoadError
 pub type UnsavableLabel = excerpts.UnsavableLabel
 
-// Returns bytes that hold each part of these results once, and nothing else of the graph. It only
-// fails if one of their labels wouldn't load as itself.
-pub fn Graph.save<Label: Key + Copy + Owned + Bytes<Anywhere>>(self, tags: [Tag]) -> List<u8>
-    fails UnsavableLabel {
+// Returns bytes that hold each part of these results once, and nothing else of the graph. What's
+// saved is what the pipeline would have built had each withdrawn source been zero, so a result that
+// doesn't survive is saved as zero. It only fails if a label that's left wouldn't load as itself.
+pub fn Graph.save<Label: Key + Copy + Owned + Bytes<Anywhere>>(
+  self,
+  tags: [Tag],
+  withdrawn: Set<Label> = Set(),
+) -> List<u8> fails UnsavableLabel {
   require tags.all(tag => @has(tag))
-  claim if succeeds { @is_saved_as(tags, result) }
+  claim if succeeds and withdrawn.is_empty() { @is_saved_as(tags, result) }
 
-  excerpts.encode(@excerpt(tags.map(tag => tag.part)))
+  results = tags.map(tag => tag.part)
+  if withdrawn.is_empty() { return excerpts.encode(@excerpt(results)) }
+
+  remains = @remains(results, withdrawn)
+  excerpts.encode(remains.graph.excerpt(remains.tags.map(tag => tag.part)))
 }
 
 // Builds the saved results in this graph, and returns their tags in the order they were saved. A
