@@ -1,13 +1,15 @@
 // Saves the results of generated pipelines, and loads them into the graphs of others.
 
-import provenance { Graph, Tag }
+import provenance { Graph, Semiring, Tag }
 import xxh
-import ./pipelines { Source, Step, apply, pick, run }
+import ./pipelines { Derivation, Source, Step, all_sets, apply, pick, run }
 import ./written { Written, written_step }
 
-// A graph, the tag and the expression of each step, and the sources in the order they were tagged.
+// A graph, the steps that ran, the tag and the expression of each, and the sources in the order
+// they were tagged.
 data Built {
   graph: Graph<Source>,
+  steps: List<Step> = [],
   tags: List<Tag> = [Tag.zero(), Tag.one()],
   written: List<Written> = [Written { text: "0" }, Written { text: "1" }],
   tagged: Set<Source> = Set(),
@@ -22,6 +24,7 @@ fn Pipeline.built_in(self, take graph: Graph<Source>) -> Built {
   for step in @sources.map(source => Step.source(source)) + @steps {
     next = written_step(built.written, step)
     if next.text.size > 1000 { continue }
+    built.steps.push(step)
     built.tags.push(apply(edit built.graph, built.tags, step))
     built.written.push(next)
     if step is :source(source) { built.tagged.add(source) }
@@ -127,4 +130,76 @@ test "bytes that were changed to pass the check load soundly, or not at all" (
     saved_again = graph.save(loaded)
     expect graph.load(saved_again) == loaded
   }
+}
+
+// The same pipeline, with zero for each withdrawn source.
+fn Built.without(self, withdrawn: Set<Source>) -> Pipeline {
+  steps = @steps.map(step => match step {
+    :source(source) if withdrawn.has(source) => Step.zero
+    else => step
+  })
+
+  Pipeline { sources: [], steps }
+}
+
+test "a withdrawal saves what running the pipeline again would, and nothing else" (
+  saving: Pipeline,
+  picks: List<u8>,
+) {
+  saver = saving.built()
+  for withdrawn in all_sets() {
+    saved = saver.graph.save(saver.picked(picks), withdrawn)
+    var graph = Graph<Source>.new()
+    loaded = graph.load(saved)
+
+    rerun = saver.without(withdrawn).built_in(graph)
+    expect loaded == rerun.picked(picks)
+    expect graph.part_count() == rerun.parts_of(picks).size
+
+    // So the bytes have no step that the load dropped or found to be a repeat.
+    expect graph.save(loaded) == saved
+
+    left = saver.tagged.keys().filter(source => rerun.parts_of(picks).has(source.name))
+    everything = graph.sum(loaded)
+    expect graph.sources(everything) == left
+  }
+}
+
+test "withdrawing sources that the results don't use changes no byte" (
+  saving: Pipeline,
+  picks: List<u8>,
+) {
+  saver = saving.built()
+  (tags, parts) = (saver.picked(picks.first_items(2)), saver.parts_of(picks.first_items(2)))
+  unused = Set.of(Source.all.filter(source => not parts.has(source.name)))
+  expect saver.graph.save(tags, unused) == saver.graph.save(tags)
+}
+
+data Listing {}
+
+Listing is Semiring {
+  fn zero(self) -> List<Derivation> { [] }
+  fn one(self) -> List<Derivation> { [[]] }
+
+  fn plus(self, take a: List<Derivation>, take b: List<Derivation>) -> List<Derivation> { a + b }
+
+  fn times(self, take a: List<Derivation>, take b: List<Derivation>) -> List<Derivation> {
+    a.flat_map(left => b.map(right => left + right))
+  }
+}
+
+fn derivations_of(source: Source) -> List<Derivation> { [[source]] }
+
+test "a result loads with just its derivations that avoid every withdrawn source" (
+  steps: List<Step>,
+  loading: Pipeline,
+  withdrawn: List<Source>,
+) {
+  pipeline = run(steps)
+  var graph = loading.built().graph
+  loaded = graph.load(pipeline.graph.save(pipeline.tags, Set.of(withdrawn)))
+
+  expect graph.evaluate_all(loaded, Listing {}, derivations_of) == pipeline.derivations.map(
+    ways => ways.filter(way => way.all(source => not withdrawn.has(source)))
+  )
 }
