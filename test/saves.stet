@@ -1,5 +1,5 @@
-// Saves and loads large results, and many small ones in a large graph. Each job is promised within
-// 10 seconds.
+// Saves and loads large results, and many small ones in a large graph, with and without a
+// withdrawal. Each job is promised within 10 seconds.
 
 import provenance { Graph }
 
@@ -59,7 +59,26 @@ fn check_small_saves(take graph: Graph<Text>) {
   check("the bytes of the fixes", saved_again == fixes)
 }
 
+fn check_withdrawals() {
+  var graph = Graph<Text>.new(), later = Graph<Text>.new()
+  rows = List.filled_by(1_000_000, row => graph.source("r{row}"))
+  sum = graph.sum(rows)
+  even_rows = Set.of(List.filled_by(500_000, half => "r{2 * half}"))
+
+  saved = promptly("saving the odd rows", () => graph.save([sum], even_rows))
+  loaded = promptly("loading the odd rows", () => later.load(saved))
+  check("the parts of the odd rows", later.part_count() == 999_999)
+  check("the count of the odd rows", later.count(loaded[0]).to_u64() == 500_000)
+
+  // Neither the graph's size nor the withdrawal's may slow a small save.
+  pairs = List.filled_by(10_000, half => graph.plus(rows[2 * half], rows[2 * half + 1]))
+  saved_pairs = promptly("saving the pairs", () => pairs.map(pair => graph.save([pair], even_rows)))
+  odd_rows = List.filled_by(10_000, half => graph.save([rows[2 * half + 1]]))
+  check("the bytes of the pairs", saved_pairs == odd_rows)
+}
+
 fn main() {
   check_shares()
   check_small_saves(graph_with_loaded_sum())
+  check_withdrawals()
 }
