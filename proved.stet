@@ -32,3 +32,61 @@ pub fn save_and_load(saver: Graph<Text>, tags: [Tag], edit loader: Graph<Text>) 
   saved = saver.save(tags) catch _ { return none }
   loader.load(saved)
 }
+
+pub fn withdraw_and_load(
+  saver: Graph<Text>,
+  tags: [Tag],
+  withdrawn: Set<Text>,
+  edit loader: Graph<Text>,
+) -> List<Tag>? {
+  require tags.all(tag => saver.has(tag))
+  claim succeeds
+  claim if succeeds and result is some(loaded) {
+    loaded.size == tags.size and every i, tag in tags {
+      loader.expression(loaded[i]) == saver.expression(tag).without(withdrawn)
+    }
+  }
+
+  // No derivation that used a withdrawn source is counted again, and no other is lost.
+  claim if succeeds and result is some(loaded) {
+    every i, tag in tags {
+      loader.derivations(loaded[i])
+        == saver.derivations(tag).filter(derivation => derivation.avoids(withdrawn))
+    }
+  }
+
+  // Whoever gets the bytes only learns of sources that those derivations use.
+  claim every label: Text {
+    if loader.place_of(label) >= 0 and (old loader).place_of(label) < 0 {
+      not withdrawn.has(label) and any tag in tags {
+        saver.derivations(tag)
+          .any(derivation => derivation.avoids(withdrawn) and derivation.sources.has(label))
+      }
+    }
+  }
+
+  prove every tag in tags {
+    saver.expression(tag).without(withdrawn).derivations()
+      == saver.derivations(tag).filter(derivation => derivation.avoids(withdrawn))
+  } by {
+    provenance.a_withdrawal_keeps_the_other_derivations(saver.expression(tag), withdrawn)
+  }
+
+  prove every label: Text {
+    every tag in tags {
+      if saver.expression(tag)
+          .without(withdrawn)
+          .derivations()
+          .any(derivation => derivation.sources.has(label)) {
+        not withdrawn.has(label)
+          and saver.derivations(tag)
+            .any(derivation => derivation.avoids(withdrawn) and derivation.sources.has(label))
+      }
+    }
+  } by {
+    provenance.a_source_that_is_left_is_used(saver.expression(tag), withdrawn, label)
+  }
+
+  saved = saver.save(tags, withdrawn) catch _ { return none }
+  loader.load(saved)
+}

@@ -14,6 +14,31 @@ pub spec fn Graph.is_saved_as<Label: Key + Copy + Owned + Bytes<Anywhere>>(
   }
 }
 
+// Whether the bytes hold what the withdrawal leaves of these results, and no source that it doesn't
+// use.
+pub spec fn Graph.is_saved_without<Label: Key + Copy + Owned + Bytes<Anywhere>>(
+  self,
+  tags: [Tag],
+  withdrawn: Set<Label>,
+  saved: [u8],
+) -> Bool {
+  any remains: Remains<Label> {
+    @leaves(remains, tags.map(tag => tag.part), withdrawn)
+      and remains.graph.is_saved_as(remains.tags, saved)
+  }
+}
+
+// Whether the bytes are a save with no step for any of these sources, even one that no result uses.
+pub spec fn leaves_out<Label: Key + Copy + Owned + Bytes<Anywhere>>(
+  saved: [u8],
+  withdrawn: Set<Label>,
+) -> Bool {
+  any excerpt: Excerpt<Label> {
+    excerpts.spells(saved, excerpt)
+      and every label in withdrawn { not excerpt.steps.has(:source(label)) }
+  }
+}
+
 // Whether each source of an earlier graph is where it was, so that any others come after them.
 pub spec fn Graph.keeps_sources_in_place(self, earlier: Graph<Label>) -> Bool {
   every label: Label {

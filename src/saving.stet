@@ -19,11 +19,31 @@ pub fn Graph.save<Label: Key + Copy + Owned + Bytes<Anywhere>>(
 ) -> List<u8> fails UnsavableLabel {
   require tags.all(tag => @has(tag))
   claim if succeeds and withdrawn.is_empty() { @is_saved_as(tags, result) }
+  claim if succeeds { @is_saved_without(tags, withdrawn, result) }
+  claim if succeeds { leaves_out(result, withdrawn) }
 
   results = tags.map(tag => tag.part)
-  if withdrawn.is_empty() { return excerpts.encode(@excerpt(results)) }
+  if withdrawn.is_empty() {
+    prove @leaves(Remains { graph: self, tags }, results, withdrawn) by {
+      prove every whole in results {
+        @expression_of(whole).without(withdrawn) == @expression_of(whole)
+      } by {
+        withdrawing_nothing(self, whole, withdrawn)
+      }
+    }
+
+    return excerpts.encode(@excerpt(results))
+  }
 
   remains = @remains(results, withdrawn)
+  prove every label in withdrawn {
+    every i, tag in remains.tags {
+      not some_derivation_uses(remains.graph.derivations(tag), label)
+    }
+  } by {
+    a_withdrawal_keeps_the_other_derivations(@expression(tags[i]), withdrawn)
+  }
+
   excerpts.encode(remains.graph.excerpt(remains.tags.map(tag => tag.part)))
 }
 
