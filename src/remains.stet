@@ -77,6 +77,8 @@ pub proof fn a_withdrawal_keeps_the_other_derivations<Label: Key + Copy + Owned>
   if expression is :sum(a, b) | :product(a, b) {
     a_withdrawal_keeps_the_other_derivations(a, withdrawn)
     a_withdrawal_keeps_the_other_derivations(b, withdrawn)
+
+    // Dropping a step with zero or one changes no derivation.
     plus_has_the_derivations_of_either(a.without(withdrawn), b.without(withdrawn))
     times_pairs_up_derivations(a.without(withdrawn), b.without(withdrawn))
     pairings_avoid(a.derivations(), b.derivations(), withdrawn)
