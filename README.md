@@ -121,6 +121,32 @@ var smaller = Graph<Text>.new()
 kept = smaller.load(graph.save(needed))
 ```
 
+**To be rid of a source,** pass the withdrawn labels to `save`, as you would to `survives`. It saves
+what's left of each result, which is what the pipeline would have built had those sources been zero.
+
+```stet
+import acme/provenance { Graph }
+import io
+
+fn main() {
+  var graph = Graph<Text>.new()
+  results = graph.load(io.read("monday.saved"))
+  io.save("monday.saved", graph.save(results, Set<Text>.of(["east"])))
+
+  var later = Graph<Text>.new()
+  left = later.load(io.read("monday.saved"))
+  Console.print(later.formula(left[0]))  // orders * west
+  Console.print(later.formula(left[1]))  // #zero
+}
+```
+
+- A result that doesn't survive keeps its place in the list, and loads as zero.
+- The bytes don't hold the withdrawn labels, or a source that was only used together with one. So
+  those can't stop the save. The other sources keep their order.
+- Withdrawing a label that the results don't use changes nothing in the bytes.
+- The withdrawal isn't remembered. The saving graph still has the source, and so does a graph that
+  tags it or loads it from another save. Pass it to every save that has to leave it out.
+
 **A load that fails leaves the graph as it was.** Its `LoadError` can be shown, and is one of these.
 
 | Case | What's wrong |
@@ -171,6 +197,9 @@ share parts, `survivors` and `evaluate_all` visit those parts once for all of th
 - `save` takes time for the parts that it saves, and `load` for its bytes, however large the graph
   is. Each takes about half a second on a sum of a million sources. A sum or a product is saved in
   about 11 bytes, and a source in about 5 more than its label.
+- With a withdrawal, `save` takes time for all the parts of the given results, however many labels
+  are withdrawn. That's up to a second on a sum of a million sources. It also holds a copy of what's
+  left while it runs.
 
 ## What's proved
 These hold for every call that returns an answer or fails.
@@ -199,7 +228,9 @@ These hold for every call that returns an answer or fails.
   exact, with a derivation's confidences multiplied in the groups that the pipeline gave them.
 - What `save` returns always loads into a graph with the same type of label, whatever that holds.
   It gives a tag for each result, in order, that stands for exactly the expression that was saved.
-- Saved bytes only hold sources that some derivation of those results uses.
+- With a withdrawal, that's the expression with zero for each withdrawn source. It has exactly those
+  of the result's derivations that avoid every withdrawn source.
+- Saved bytes hold no withdrawn source, and only those that some derivation of what's saved uses.
 - Whatever the bytes, a load that fails leaves the graph exactly as it was. After any load, earlier
   tags keep their meaning, and earlier sources their order, ahead of the new ones.
 
@@ -232,8 +263,9 @@ cover:
   `confidence`;
 - that a call fails with the very failure that its step gave;
 - that `evaluate`, `evaluate_all`, `formula` and `save` end without a panic;
-- that `save` only fails for a label that wouldn't read back, and that its bytes have no sum or
-  product to spare and don't depend on the rest of the graph;
+- that `save` only fails for a label that's left and wouldn't read back, and that its bytes have no
+  sum or product to spare and don't depend on the rest of the graph, or on withdrawn labels that the
+  results don't use;
 - that loaded parts keep the saving graph's order, and so give the same `sources` and `formula`;
 - that damaged bytes, a later form and labels that don't fit are each refused with their own error;
 - that the first version's bytes still load;
@@ -242,4 +274,4 @@ cover:
 ## What's checked on every call
 A call panics if `has` is false for a tag, or if a confidence isn't from 0 to 1. The tests pass such
 a tag to every call that takes one, and such a confidence to `confidence` and to `evaluate`.
-`save` reads each label back, and fails unless it gets the same one.
+`save` reads back each label that it saves, and fails unless it gets the same one.
