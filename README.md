@@ -230,7 +230,7 @@ These hold for every call that returns an answer or fails.
   It gives a tag for each result, in order, that stands for exactly the expression that was saved.
 - With a withdrawal, that's the expression with zero for each withdrawn source. It has exactly those
   of the result's derivations that avoid every withdrawn source.
-- Saved bytes hold no withdrawn source, and only those that some derivation of what's saved uses.
+- Saved bytes only hold sources that some derivation of what's saved uses, and no withdrawn one.
 - Whatever the bytes, a load that fails leaves the graph exactly as it was. After any load, earlier
   tags keep their meaning, and earlier sources their order, ahead of the new ones.
 
