@@ -202,51 +202,68 @@ share parts, `survivors` and `evaluate_all` visit those parts once for all of th
   left while it runs.
 
 ## What's proved
-These hold for every call that returns an answer or fails.
-- `evaluate` and `evaluate_all` give what computing with those values from the start gives, if the
-  semiring's zero and one act as they should. They fail only if a step of that computation fails,
-  but needn't fail for a step whose result was multiplied by zero.
+The code is the same for every type of label, but its proofs are only checked for some.
+
+| Calls | Proved for labels that are |
+|-|-|
+| Building a tag, and `count` | Ints or Texts |
+| The other questions | Ints. With Texts, as in the examples above, they're only tested |
+| `save` and `load` | Texts |
+
+**Building**
 - A graph accepts the tags that it made, and each stands for the sums and products that built it,
   whatever is added to the graph later.
 - No two tags of a graph stand for the same expression, and `source`, `plus` and `times` store at
   most the one part that they return.
-- The order that's worked out for an evaluation has each part of the results once, after its
-  operands, and nothing else.
+
+**Asking**
+- `evaluate` and `evaluate_all` give what computing with those values from the start gives, in any
+  semiring whose zero and one act as they should. They fail only if a step of that computation
+  fails, but needn't fail for a step whose result was multiplied by zero.
+- An evaluation plans to visit each part of its results once, and nothing else. That it makes no
+  extra calls to your semiring or function is only tested.
 - A result survives exactly when some derivation avoids every withdrawn source.
-- No listed group contains another, the smallest come first, and a set of sources is enough for the
-  result exactly when it contains a listed group.
-- `sufficient_groups` never lists more than `max_groups`. It fails only if that's given, and the
-  result has more derivations than that. A result with just one group only fails if it's 0.
+- A set of sources is enough for a result exactly when it contains a group that `sufficient_groups`
+  lists. No listed group contains another, and the smallest come first.
+- `sufficient_groups` never lists more than `max_groups`. It only fails if you pass that limit and
+  the result has more *derivations* than that, so it may refuse a result that has few groups. But a
+  result with just one group is only refused by a limit of 0.
 - `sources` lists just those that some derivation uses, once each, in the order they were first
   tagged.
 - A source is indispensable exactly when every derivation uses it.
 - The count is the number of derivations.
-- Some derivation has the cheapest `cost` and uses each source just as often as `uses` says, and
-  none costs less. It takes the first of two alternatives that cost the same. `cheapest` fails
-  exactly when that cost doesn't fit in an Int.
-- `confidence` is that of a real derivation, and none has more, or it's 0 if there's none. That's
-  exact, with a derivation's confidences multiplied in the groups that the pipeline gave them.
-- What `save` returns always loads into a graph with the same type of label, whatever that holds.
-  It gives a tag for each result, in order, that stands for exactly the expression that was saved.
+- `cheapest` gives the `cost` and `uses` of a real derivation, and none costs less. It takes the
+  first of two alternatives that cost the same. It fails exactly when that cost doesn't fit in an
+  Int.
+- `confidence` is that of a real derivation, and none has more. It rounds just as the pipeline's own
+  multiplications would, so 0 means either that there's no derivation, or that the best one's
+  confidence is 0 or too small for an F64.
+
+**Saving and loading**
+- If `save` returns bytes, they load into any graph with the same type of label. That gives a tag
+  for each result, in order, which stands for exactly the expression that was saved.
 - With a withdrawal, that's the expression with zero for each withdrawn source. It has exactly those
   of the result's derivations that avoid every withdrawn source.
-- Saved bytes only hold sources that some derivation of what's saved uses, and no withdrawn one.
+- Saved bytes hold no withdrawn source, and no source that the saved derivations don't use.
 - Whatever the bytes, a load that fails leaves the graph exactly as it was. After any load, earlier
-  tags keep their meaning, and earlier sources their order, ahead of the new ones.
+  tags keep their meaning, and earlier sources keep their order, ahead of the new ones.
 
-Given tags that the graph accepts and enough memory, building a tag ends without a panic. So do
-`survives`, `survivors`, `sources`, `indispensable`, `sufficient_groups`, `count`, `cheapest` and
-`confidence`. For `count`, that leaves out running out of stack while big numbers are multiplied.
-So does `load`, for any bytes, if the labels are Texts or Ints.
+**Ending without a panic**
 
-Where the proofs stop:
-- All that's said of `cheapest` needs a `cost_of` that can't panic on any label. That `confidence`
-  ends without a panic needs the same of `confidence_of`.
-- The code is generic, and its proofs are checked for the uses in this folder: labels that are Ints
-  or the demo's feeds, and the semirings and closures that are passed here. `evaluate` and
-  `evaluate_all` are also proved for a semiring of which nothing is known. Saving and loading are
-  proved for Text labels. Questions about those are only tested, since the proofs about groups don't
-  yet go through for them.
+The rules above say nothing of a call that panics. These calls are proved to end without one, given
+enough memory and tags that the graph accepts:
+- `source`, `plus`, `times`, `sum` and `product`;
+- `survives`, `survivors`, `sources`, `indispensable`, `sufficient_groups`, `cheapest` and
+  `confidence`;
+- `count`, unless it runs out of stack while it multiplies big numbers;
+- `load`, for any bytes, with Int labels as well as Texts.
+
+**The functions that you pass**
+
+What's said of `cheapest` is only proved for a `cost_of` that can't panic on any label. That leaves
+out `label => costs[label]`, even if the map has all the result's sources. That `confidence` ends
+without a panic needs the same of `confidence_of`. The proofs of both calls are checked for the
+functions that this folder's programs pass, and not for yours.
 
 ## What's only tested
 Generated pipelines are compared with a model that lists every derivation, and with one that writes
