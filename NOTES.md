@@ -1,10 +1,7 @@
 # Notes
 
 ## Open questions about the spec
-- Should a save keep a source that was only used together with a withdrawn one, such as b in `a * b`
-  or `a * b + c` with a withdrawn? The ticket that added withdrawals says that the results' other
-  sources are all saved. But nothing that's saved uses b, so that would break rule 14, and tell
-  whoever gets the bytes of a source that they've no need to know. The rule is kept: b is left out.
+None.
 
 ## Rules that must always hold
 1. Evaluating a tag gives exactly the value that computing from the start would have given.
