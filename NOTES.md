@@ -18,6 +18,7 @@ None.
    that has no more derivations than that.
 10. A tag is answered as the result that it was made for, or is refused. Tags of different
     expressions aren't equal, whichever graphs made them. README.md gives the chance of a miss.
+    Forgetting a label type's line for `Fingerprinted` never gives a wrong answer.
 11. A result with one sufficient group is never said to have too many, unless the limit is 0.
 12. A loaded result stands for exactly the expression that was saved, whatever else the graph holds.
     What's saved is what the pipeline would have built, had each withdrawn source been zero.

@@ -41,9 +41,16 @@ them.
 
 **A label** is a value that can be a Map's key and is `Fingerprinted`. Text, numbers, and the
 tuples, lists, variants and `data` records that are made of them need nothing more. A record with
-private fields needs the line `Row is Fingerprinted { may read }`, which mustn't skip a field. Any
-other type that's `Bytes`, such as a date, is told apart by its bytes. Generic code that calls
-`source` has to ask for the trait too.
+private fields needs the line `Row is Fingerprinted { may read }`, which mustn't skip a field. Generic
+code that calls `source` has to ask for the trait too.
+
+Any other type that's `Bytes`, such as a date, is told apart by its bytes. If they leave something
+out, it's refused, with a message that asks for that line.
+- If the type skips a field, the program doesn't build.
+- If a label doesn't read back as itself, as when its stand-in or its text drops a part, `source`
+  panics.
+- A record with a private `Literal` can't be read back at all, so it only builds with the line. The
+  error is then Stet's own, and says that a Literal can't be read.
 
 | To build | Call |
 |-|-|
@@ -153,7 +160,7 @@ fn main() {
 |-|-|
 | `:not_a_save` | The bytes aren't a save, or were cut short, added to or changed |
 | `:later_form(number)` | They're in a form that only a later version of this package knows |
-| `:labels_dont_fit` | A label can't be read as this graph's type, or two would be read as one |
+| `:labels_dont_fit` | A label can't be read as one that this graph could tag, or two would be read as one |
 
 The check for damage is a 64-bit XXH64, which misses a change by a chance of about 1 in 10^19. It
 isn't a signature, so anyone can write bytes that pass. Those only add what a pipeline could, but
@@ -272,6 +279,7 @@ shares and stages, and test/saves.stet times large and small saves. Only those t
 cover:
 - that a graph refuses another's tags, and that tags of different expressions from two graphs
   aren't equal;
+- that a label whose bytes leave something out is refused, by the build, `source` or `load`;
 - `formula`;
 - that `max_groups` stops the work early, and only refuses a result if a part has more groups or a
   product has more pairs;
@@ -291,4 +299,5 @@ cover:
 ## What's checked on every call
 A call panics if `has` is false for a tag, or if a confidence isn't from 0 to 1. The tests pass such
 a tag to every call that takes one, and such a confidence to `confidence` and to `evaluate`.
-`save` reads back each label that it saves, and fails unless it gets the same one.
+`save` reads back each label that it saves, and fails unless it gets the same one. `source` does the
+same for a label that's told apart by its bytes, and panics.

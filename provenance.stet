@@ -72,7 +72,8 @@ pub fn Graph.new() -> Graph<Label> {
 // Returns how many different sources, sums and products the graph stores.
 pub fn Graph.part_count(self) -> Int { @nodes.size - 2 }
 
-// Returns the tag of an input. Equal labels are the same source, and get the same tag.
+// Returns the tag of an input. Equal labels are the same source, and get the same tag. It
+// panics if the label can only be told from others by its bytes, and they leave something out.
 pub fn Graph.source<Label: Key + Copy + Owned + Fingerprinted>(
   edit self,
   take label: Label,

@@ -6,6 +6,7 @@ import bytes { Anywhere, Bytes }
 import splitmix
 import type_parts { Array }
 import xxh
+import ./label_bytes
 
 // A type meets this by its parts, through the lines and blocks below.
 pub trait Fingerprinted reads {
@@ -18,7 +19,12 @@ pub trait Fingerprinted reads {
     for item in items { total = joined(total, item.fingerprint()) }
     total
   }
+
+  // It's false if some of the value can't be seen from here, and then `fingerprint` panics.
+  internal has_fingerprint(self) -> Bool uses nothing { true }
 }
+
+pub fn is_refused<Label: Fingerprinted>(label: Label) -> Bool { not label.has_fingerprint() }
 
 // The label's type counts too, so that order 7 isn't taken for refund 7.
 pub fn of_source<Label: Fingerprinted>(label: Label) -> u64 {
@@ -83,10 +89,12 @@ Text is Fingerprinted {
 
 List<T: Fingerprinted> is Fingerprinted {
   fn fingerprint(self) -> u64 { T.fingerprint_all(self) }
+  fn has_fingerprint(self) -> Bool { @all(item => item.has_fingerprint()) }
 }
 
 Array<T: Fingerprinted, n> is Fingerprinted {
   fn fingerprint(self) -> u64 { T.fingerprint_all(self) }
+  fn has_fingerprint(self) -> Bool { @all(item => item.has_fingerprint()) }
 }
 
 every record of Fingerprinted is Fingerprinted {
@@ -95,6 +103,14 @@ every record of Fingerprinted is Fingerprinted {
     for part in Self { total = joined(total, self[part].fingerprint()) }
     total
   }
+
+  fn has_fingerprint(self) -> Bool {
+    for part in Self {
+      if not self[part].has_fingerprint() { return false }
+    }
+
+    true
+  }
 }
 
 every wrapper of Fingerprinted is Fingerprinted {
@@ -102,6 +118,14 @@ every wrapper of Fingerprinted is Fingerprinted {
     var total = label_start
     for part in Self { total = joined(total, self[part].fingerprint()) }
     total
+  }
+
+  fn has_fingerprint(self) -> Bool {
+    for part in Self {
+      if not self[part].has_fingerprint() { return false }
+    }
+
+    true
   }
 }
 
@@ -115,9 +139,38 @@ every variant of Fingerprinted is Fingerprinted {
       }
     }
   }
+
+  fn has_fingerprint(self) -> Bool {
+    match self {
+      for case(values) => for part in case {
+        if not values[part].has_fingerprint() { return false }
+      }
+    }
+
+    true
+  }
 }
 
 // Such as a Decimal, a date or a UUID, whose parts can't be read from here.
-every other Bytes<Anywhere> is Fingerprinted {
-  fn fingerprint(self) -> u64 { xxh.xxh64(bytes.encode(self)) }
+every other Bytes<Anywhere> + Equal + Owned is Fingerprinted {
+  const skips_no_field: () = refuse_a_skip(Self.facts.name, label_bytes.skip_a_field<Self>)
+
+  fn fingerprint(self) -> u64 {
+    _ = skips_no_field  // Naming it runs its check when the program is built.
+    if not label_bytes.hold_all_of(self) {
+      panic("a label's bytes leave something out: add the line `T is Fingerprinted \{ may read }`")
+    }
+
+    xxh.xxh64(bytes.encode(self))
+  }
+
+  fn has_fingerprint(self) -> Bool { label_bytes.hold_all_of(self) }
+}
+
+fn refuse_a_skip(name: Str, skips_a_field: Bool) fails Refused {
+  if not skips_a_field { return }
+  fail Refused {
+    message: "{name}'s bytes skip a field, so they can't tell its labels apart. Import "
+      + "provenance's `Fingerprinted`, and add the line `{name} is Fingerprinted \{ may read }`.",
+  }
 }

@@ -76,7 +76,12 @@ pub fn Graph.load<Label: Key + Copy + Owned + Fingerprinted + Bytes<Anywhere>>(
     }
   }
 
-  @build(excerpts.decode<Label>(saved))
+  excerpt = excerpts.decode<Label>(saved)
+  if excerpt.steps.any(step => step is :source(label) and fingerprints.is_refused(label)) {
+    fail :labels_dont_fit
+  }
+
+  @build(excerpt)
 }
 
 // The parts stay in the order they were made, since `sources` and `formula` go by that.

@@ -1,7 +1,7 @@
 // A label whose parts can't be read is told apart by its bytes, or else refused. A type that skips
 // a field doesn't build, so test/skipped_fields.sh tries those.
 
-import bytes { Bytes }
+import bytes { Anywhere, Bytes }
 import format
 import provenance { Fingerprinted, Graph }
 import time
@@ -95,4 +95,41 @@ test "a label is refused just if its bytes leave something out, however it's wri
   expect_no_mix_up(lines, line => Open { inner: some(ByHand { line }) })
   expect_no_mix_up(lines, line => Closed { inner: StoodIn { line } })
   expect_no_mix_up(lines, line => Closed { inner: [ByHand { line }] })
+}
+
+type Lent { line: Int }
+
+Lent is Fingerprinted { may read }
+
+Lent is StandIn {
+  fn stand_in(self) -> Int { 0 }
+  fn from_stand_in(take line: Int) -> Lent? { Lent { line } }
+}
+
+test "with its line, a type's bytes may leave anything out" {
+  expect_told_apart(Lent { line: 1 }, Lent { line: 2 })
+
+  var graph = Graph<Lent>.new()
+  expect graph.load(saved([7])) == [graph.source(Lent { line: 7 })]
+}
+
+fn saved<Label: Key + Copy + Owned + Fingerprinted + Bytes<Anywhere>>(labels: [Label]) -> List<u8> {
+  var graph = Graph<Label>.new()
+  tags = labels.map(label => graph.source(label))
+  graph.save(tags)
+}
+
+fn expect_no_fit<Label: Key + Copy + Owned + Fingerprinted + Bytes<Anywhere>>(save: [u8]) {
+  var graph = Graph<Label>.new()
+  expect graph.load(save) fails :labels_dont_fit
+  expect graph.part_count() == 0
+}
+
+test "a load fails whole, and doesn't panic, if it reads a label that would be refused" {
+  expect_no_fit<StoodIn>(saved([1, 7]))
+  expect_no_fit<Box<StoodIn>>(saved([1, 7]))
+  expect_no_fit<StoodIn?>(saved([some(1), some(7)]))
+  expect_no_fit<(Int, StoodIn)>(saved([(0, 1), (0, 7)]))
+  expect_no_fit<List<Printed>>(saved<List<Text>>([["1"], ["1", "7"]]))
+  expect_no_fit<[ByHand; 1]>(saved<List<Text>>([["1"], ["7"]]))
 }

@@ -160,6 +160,7 @@ test "nothing is added if only the last label doesn't fit" {
 
 data Forgetful { line: Int = 0 }
 
+Forgetful is Fingerprinted { may read }
 Forgetful is Bytes { skip line }
 
 test "a label that wouldn't load as itself only stops a save that uses it" {

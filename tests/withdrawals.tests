@@ -94,6 +94,7 @@ fn expect_only_b_is_left<Label: Key + Copy + Owned + Fingerprinted + Bytes<Anywh
 
 data Forgetful { line: Int = 0 }
 
+Forgetful is Fingerprinted { may read }
 Forgetful is Bytes { skip line }
 
 test "steps with zero and one drop out, even if the withdrawn label can't be saved" {
