@@ -1,5 +1,6 @@
 import big { Nat }
-import provenance { CostOverflow, Graph, Tag }
+import provenance { Cheapest, CostOverflow, Graph, Tag }
+import tasks
 import ./pipelines { Source, Step, run }
 
 test "the cheapest derivation is a real one, and none costs less" (
@@ -53,4 +54,60 @@ test "a derivation can use a source more times than an Int can count" {
   for _ in 0..100 { tag = graph.times(tag, tag) }
   expect graph.cheapest(tag, _ => 0) is some(cheapest)
     and cheapest.uses["free"] == Nat.from_u64(2).pow(100)
+}
+
+// Each stage uses the two before it, so its cost grows as Fibonacci's numbers do.
+fn forecast(edit graph: Graph<Text>, stages: Size) -> Tag {
+  var earlier = graph.source("r0"), last = graph.source("r1")
+  for stage in 2..stages {
+    factors = [last, earlier, graph.source("r{stage}")]
+    (earlier, last) = (last, graph.product(factors))
+  }
+
+  last
+}
+
+fn tally(uses: [(Str, u64)]) -> Map<Text, Nat> {
+  Map.of(uses, ((label, times)) => ("{label}", Nat.from_u64(times)))
+}
+
+const long_run = 40_000
+
+// The costs of every stage of a long run take several times this.
+const limits = tasks.Limits { memory: 40 << 20 }
+
+test "a long forecast's costs aren't all held at once" {
+  var graph = Graph<Text>.new()
+  (last, estimate) = (forecast(edit graph, long_run), graph.source("estimate"))
+  either = graph.plus(last, estimate)
+
+  expect tasks.isolated(limits: limits, () => graph.cheapest(either, _ => 1))
+    == Cheapest { cost: 1, uses: tally([("estimate", 1)]) }
+  expect tasks.isolated(limits: limits, () => graph.cheapest(last, _ => 1)) fails CostOverflow {}
+}
+
+test "a forecast wins a tie with the estimate that follows it" {
+  var graph = Graph<Text>.new()
+  (last, estimate) = (forecast(edit graph, 5), graph.source("estimate"))
+  either = graph.plus(last, estimate)
+
+  expect graph.cheapest(either, label => if label == "estimate" { 9 } else { 1 })
+    == Cheapest { cost: 9, uses: tally([("r0", 2), ("r1", 3), ("r2", 2), ("r3", 1), ("r4", 1)]) }
+  expect graph.cheapest(either, label => if label == "estimate" { 8 } else { 1 })
+    == Cheapest { cost: 8, uses: tally([("estimate", 1)]) }
+}
+
+test "costs that are far too large for an Int cancel exactly" {
+  var graph = Graph<Text>.new()
+  var fees = graph.source("fee"), rebates = graph.source("rebate")
+  for _ in 0..100 {
+    (fees, rebates) = (graph.times(fees, fees), graph.times(rebates, rebates))
+  }
+
+  (estimate, balanced) = (graph.source("estimate"), graph.times(fees, rebates))
+  either = graph.plus(estimate, balanced)
+
+  times = Nat.from_u64(2).pow(100)
+  expect graph.cheapest(either, label => if label == "rebate" { -1 } else { 1 })
+    == Cheapest<Text> { cost: 0, uses: Map.of_pairs([("fee", times), ("rebate", times)]) }
 }
