@@ -1,4 +1,4 @@
-// Finds the sources of the cheapest derivation, once the least cost of each part is known.
+// Finds the sources of the cheapest derivation, once the cheaper side of each sum is known.
 
 part of provenance
 
@@ -9,19 +9,13 @@ import big { Nat }
 fn Graph.cheapest_uses(
   self,
   whole: Part,
-  parts: [Part],
-  costs: Map<Part, Cost>,
+  by_second: Set<Part>,
   _cost_of: readonly fn(Label) -> Int,
 ) -> Map<Label, Nat> {
-  proved require @has_part(whole) and are_in_order(parts)
-  proved require every part: Part { parts.has(part) == @contains(whole, part) }
-  proved require every part in parts { costs.has(part) }
-  proved require every part, cost in costs {
-    cost.amount() == @expression_of(part).least_cost(_cost_of)
-  }
-
+  proved require @has_part(whole) and @are_choices_of(whole, by_second, _cost_of)
   claim @expression_of(whole).cheapest_derivation(_cost_of).is_tallied_by(result)
 
+  parts = @parts_of(whole)
   var pending = Map<Part, Nat>(), sources = List<(Label, Nat)>()
   pending[whole] = Nat.from_u64(1)
   for at, part in reverse parts {
@@ -53,9 +47,7 @@ fn Graph.cheapest_uses(
       :zero | :one => {}
       :source(label) => sources.push((label, uses))
       :sum(a, b) => {
-        // Both operands are parts of the whole too, so their costs are known.
-        prove costs.has(a) and costs.has(b)
-        cheaper = if costs[b].is_less_than(costs[a]) { b } else { a }
+        cheaper = if by_second.has(part) { b } else { a }
         prove every label: Label {
           @cheapest_count(part, label, _cost_of) == @cheapest_count(cheaper, label, _cost_of)
         }

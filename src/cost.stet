@@ -41,11 +41,10 @@ pub fn Graph.cheapest(self, tag: Tag, cost_of: readonly fn(Label) -> Int) -> Che
   proof least_cost_is_least(@expression(tag), cost_of)
   proof cheapest_derivation_is_real(@expression(tag), cost_of)
 
-  parts = @parts_of(tag.part)
-  costs = @least_costs(parts, cost_of, label => :reachable(Integer.from_int(cost_of(label))))
-  :reachable(total) = costs[tag.part] else return none
+  choices = @choose(tag.part, cost_of, label => :reachable(Integer.from_int(cost_of(label))))
+  :reachable(total) = choices.cost else return none
   cost = total.to_int() else fail CostOverflow {}
-  Cheapest { cost, uses: @cheapest_uses(tag.part, parts, costs, cost_of) }
+  Cheapest { cost, uses: @cheapest_uses(tag.part, choices.by_second, cost_of) }
 }
 
 // Costs are exact, so that an alternative too dear for an Int doesn't spoil a cheap one.
@@ -76,25 +75,75 @@ Costing is Semiring {
   }
 }
 
-fn Graph.least_costs(
+// A result's least cost, and the sums in it that are cheaper by their second side.
+data Choices { cost: Cost, by_second: Set<Part> }
+
+// A cost can have as many digits as the result has parts. So each sum's choice is noted as it's
+// made, and a cost is dropped after its last use, as in any other evaluation.
+fn Graph.choose(
   self,
-  parts: [Part],
+  whole: Part,
   _cost_of: readonly fn(Label) -> Int,
   exact_cost_of: readonly fn(Label) -> Cost,
-) -> Map<Part, Cost> {
-  proved require every part in parts { @has_part(part) }
+) -> Choices {
+  proved require @has_part(whole)
   proved require every label: Label {
     if try_source(label, exact_cost_of) is some(cost) { cost.amount() == _cost_of(label) }
   }
 
-  claim every part in parts { result.has(part) }
-  claim every part, cost in result {
-    cost.amount() == @expression_of(part).least_cost(_cost_of)
-  } by {
-    costing_is_right(@expression_of(part), _cost_of, exact_cost_of)
+  claim result.cost.amount() == @expression_of(whole).least_cost(_cost_of)
+  claim @are_choices_of(whole, result.by_second, _cost_of)
+
+  plan = @plan([whole])
+  order = take plan.order
+  var uses = take plan.uses, costs = Map<Part, Cost>(), by_second = Set<Part>()
+  proof results_are_scheduled(self, order, [whole])
+  for done, part in order {
+    invariant every each: Part {
+      uses_of(uses, each) == Int(each == whole) + @uses_by(order[done..], each)
+    }
+
+    invariant every each in order[..done] {
+      if uses_of(uses, each) > 0 { costs.has(each) }
+    }
+
+    invariant every each, cost in costs {
+      identical(some(cost), @expression_of(each).computed(Costing {}, exact_cost_of))
+    }
+
+    invariant every each: Part {
+      by_second.has(each) == (order[..done].has(each) and @is_cheaper_by_second(each, _cost_of))
+    }
+
+    proof taking_the_next(self, [whole], order, done)
+    if @nodes.key_at(part.index) is :sum(a, b) {
+      proof costing_is_right(@expression_of(a), _cost_of, exact_cost_of)
+      proof costing_is_right(@expression_of(b), _cost_of, exact_cost_of)
+      if costs[b].is_less_than(costs[a]) { by_second.add(part) }
+    }
+
+    costs[part] = @evaluate_part(part, edit costs, edit uses, Costing {}, exact_cost_of)
   }
 
-  @values(parts, @plan(parts), Costing {}, exact_cost_of)
+  proof costing_is_right(@expression_of(whole), _cost_of, exact_cost_of)
+  Choices { cost: costs[whole], by_second }
+}
+
+spec fn Graph.is_cheaper_by_second(self, part: Part, cost_of: fn(Label) -> Int) -> Bool {
+  @has_part(part)
+    and @nodes.key_at(part.index) is :sum(a, b)
+    and @expression_of(b).is_cheaper_than(@expression_of(a), cost_of)
+}
+
+spec fn Graph.are_choices_of(
+  self,
+  whole: Part,
+  by_second: Set<Part>,
+  cost_of: fn(Label) -> Int,
+) -> Bool {
+  every part: Part {
+    if @contains(whole, part) { by_second.has(part) == @is_cheaper_by_second(part, cost_of) }
+  }
 }
 
 pub spec fn Derivation.cost(self, cost_of: fn(Label) -> Int) -> Int { @sources.sum(cost_of) }
