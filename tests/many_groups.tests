@@ -1,0 +1,39 @@
+// Many short groups mustn't take time that's quadratic in their number.
+
+import provenance { Graph, Tag }
+import random
+import tasks
+
+// That's a few times what these answers need, and far less than a pass over the rows for each row.
+const limits = tasks.Limits { cpu: :total(250ms), memory: 64 << 20 }
+
+// The groups are compared by their sorted labels, since a set can't be a key.
+fn expect_groups(graph: Graph<Text>, tag: Tag, expected: [List<Text>]) {
+  groups = tasks.isolated(limits: limits, () => graph.sufficient_groups(tag, 2 * expected.size))
+  expect groups.map(group => group.size) == expected.map(labels => labels.size).sorted()
+  expect Set.of(groups.map(group => group.keys().sorted()))
+    == Set.of(expected.map(labels => labels.sorted()))
+}
+
+fn product_of(edit graph: Graph<Text>, labels: [Text]) -> Tag {
+  sources = labels.map(label => graph.source(label))
+  graph.product(sources)
+}
+
+fn sum_of_products(edit graph: Graph<Text>, terms: [List<Text>]) -> Tag {
+  products = terms.map(labels => product_of(edit graph, labels))
+  graph.sum(products)
+}
+
+test "deliveries that each shuffle the same depots are a group each" {
+  used = each(10, 9)
+  var rng = random.new(1), depots: List<Text> = List.filled_by(10, depot => "d{depot}")
+  deliveries = List.filled_by(5000, row => {
+    rng.shuffle(edit depots)
+    depots[..used] + ["r{row}"]
+  })
+
+  var graph = Graph<Text>.new()
+  sum = sum_of_products(edit graph, deliveries)
+  expect_groups(graph, sum, deliveries)
+}
