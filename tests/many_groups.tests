@@ -37,3 +37,27 @@ test "deliveries that each shuffle the same depots are a group each" {
   sum = sum_of_products(edit graph, deliveries)
   expect_groups(graph, sum, deliveries)
 }
+
+type Few = Int where 0 <= it <= 3
+
+test "a term's work doesn't grow with the terms that use its sources in another order" (
+  seed: u64,
+  unused: Few,
+  after_row: Few,
+  has_two_routes: Bool,
+) {
+  var rng = random.new(seed)
+  var depots: List<Text> = List.filled_by(10 + unused, depot => "d{depot}")
+  var terms = List<List<Text>>()
+  for at in 0..4000 {
+    rng.shuffle(edit depots)
+    var term = copy depots[..10]
+    term.insert(10 - after_row, "r{if has_two_routes { at / 2 } else { at }}")
+    if has_two_routes { term.push("route{at % 2}") }
+    terms.push(term)
+  }
+
+  var graph = Graph<Text>.new()
+  sum = sum_of_products(edit graph, terms)
+  expect_groups(graph, sum, terms)
+}
