@@ -30,16 +30,48 @@ pub fn SubsetIndex.add(edit self, set: Set<Label>) {
     @covers(other) == ((old self).covers(other) or other.has_all(set))
   }
 
-  var at: Size = root
-  for label in set {
-    invariant is_trie(@nodes) and only_branches_were_added(old @nodes, @nodes) and at < @nodes.size
-    invariant every each in @nodes[at].path { set.has(each) }
-    invariant every each in set { _rest.has(each) or @nodes[at].path.has(each) }
+  // It goes as far as it can by the edges that are there. If sets with the same labels in another
+  // order each had a path of their own, a search would have to follow them all.
+  var at: Size = root, is_on_path = List.filled(set.size, false)
+  for _ in 0..set.size {
+    invariant at < @nodes.size and @nodes[at].is_within(set) and is_on_path.size == set.size
+    invariant every i in 0..set.size { not is_on_path[i] or @nodes[at].path.has(set.key_at(i)) }
 
-    at = child_or_insert(edit @nodes, at, label)
+    (position, child) = @nodes[at].edge_in(set) else break
+    is_on_path[position] = true
+    at = child
+  }
+
+  for position in 0..set.size {
+    invariant is_trie(@nodes) and only_branches_were_added(old @nodes, @nodes) and at < @nodes.size
+    invariant @nodes[at].is_within(set)
+    invariant every i in 0..set.size {
+      if is_on_path[i] or i < position { @nodes[at].path.has(set.key_at(i)) }
+    }
+
+    if not is_on_path[position] { at = child_or_insert(edit @nodes, at, set.key_at(position)) }
   }
 
   @nodes[at].ends_a_set = true
+}
+
+// Finds a child whose label is in the set. It returns that label's position there, and the child.
+fn Node.edge_in(self, set: Set<Label>) -> (Int, Size)? {
+  claim if result is some((position, child)) {
+    0 <= position < set.size and @children.get(set.key_at(position)) == child
+  }
+
+  if @children.size <= set.size {
+    for label, child in @children {
+      if set.position(label) is some(position) { return (position, child) }
+    }
+  } else {
+    for position in 0..set.size {
+      if @children.get(set.key_at(position)) is some(child) { return (position, child) }
+    }
+  }
+
+  none
 }
 
 fn child_or_insert<Label: Key + Copy + Owned>(
