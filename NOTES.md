@@ -49,8 +49,9 @@ None.
 - A cost may be negative. Of two alternatives that cost the same, the first is the cheapest.
 - A function that values labels is called once for each source of the result, in no promised order.
 - Groups of the same size, and the labels in a set, come in no promised order.
-- `max_groups` may also refuse a result that has two or more groups but is within the limit, if a
-  part has more or a product has to try more pairs.
+- `max_groups` may also refuse a result that has two or more groups but is within the limit. That
+  takes a part with over twice as many, or a product of two parts with several groups each, where
+  the limit is passed by either side's groups, the product's, or the pairs that it has to try.
 - A confidence that's too small for an F64 is 0, as for a product of 2,000 sources at 0.5 each, so 0
   doesn't always mean that there's no derivation.
 - In a formula, zero and one are `#zero` and `#one`. A label is quoted, as in JSON, if it's empty,

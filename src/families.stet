@@ -77,11 +77,13 @@ pub fn Family.plus(take self, take other: Family<Label>, max_groups: Size?) -> F
   if larger.groups.size < smaller.groups.size { swap(edit larger, edit smaller) }
   larger.groups.append(take smaller.groups)
   larger.weight_when_reduced = max(larger.weight_when_reduced, smaller.weight_when_reduced)
-  if larger.groups.size > 2 * larger.size_when_reduced {
-    Family.within_limit(take larger.groups, max_groups)
-  } else {
-    larger
-  }
+  if larger.groups.size <= 2 * larger.size_when_reduced { return larger }
+
+  // A sum can reach twice the limit without being reduced. Allowing that many here too means that
+  // reducing it sooner never gets it refused.
+  family = Family.of(take larger.groups)
+  check_limit(family.groups.size.ceil_div(2), max_groups)
+  family
 }
 
 pub fn Family.times(take self, take other: Family<Label>, max_groups: Size?) -> Family<Label>
@@ -95,13 +97,18 @@ pub fn Family.times(take self, take other: Family<Label>, max_groups: Size?) -> 
   spec most = max((old self).size(), 1) * max((old other).size(), 1)
   claim if succeeds { result.size() <= most } else { is_over(most, max_groups) }
 
-  if other.groups.size == 1 { return @with_group(other.groups.remove(0)) }
-  if @groups.size == 1 { return other.with_group(@groups.remove(0)) }
+  // A side that comes down to one group makes no pairs. The smaller is tried first, so that such a
+  // factor doesn't cost a pass over a long sum.
+  var larger = self, smaller = other
+  if larger.groups.size < smaller.groups.size { swap(edit larger, edit smaller) }
+  var rights = minimal(take smaller.groups)
+  if rights.size == 1 { return larger.with_group(rights.remove(0)) }
+  var lefts = minimal(take larger.groups)
+  if lefts.size == 1 { return Family.of(rights).with_group(lefts.remove(0)) }
+  check_limit(max(lefts.size, rights.size), max_groups)
 
   // A group that's enough for both sides needs no partner. So a sum that's joined to itself, or to
   // one that's nearly the same, doesn't make every pair only to drop it.
-  lefts = @into_minimal(max_groups)
-  rights = other.into_minimal(max_groups)
   (left, right) = split_by_cover(lefts, rights)
   proof no_more_than_all_pairs(
     left.covered.size,

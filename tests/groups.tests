@@ -116,24 +116,43 @@ test "a limit of the number of derivations is enough, and one below the groups i
   }
 }
 
-test "a limit only refuses a result if a part has more groups, or a product more pairs" (
+// The groups that need a partner from the other side of a product.
+fn unpaired(groups: [Set<Source>], others: [Set<Source>]) -> Int {
+  groups.count(group => not others.any(other => group.has_all(other)))
+}
+
+test "a limit only refuses a result for a part with twice the groups, or a join with more" (
   steps: List<Step>,
 ) {
-  var graph = Graph<Source>.new(), tags = List<Tag>(), sizes = List<Int>(), limits = List<Int>()
+  var graph = Graph<Source>.new(), tags = List<Tag>(), limits = List<Int>()
+  var groups = List<List<Set<Source>>>()
   for step in with_sources(steps) {
     tag = apply(edit graph, tags, step)
     all = graph.sufficient_groups(tag)
-    limit = max(all.size, match step {
-      :zero | :one | :source(_) => 0
-      :plus(x, y) => max(pick(limits, x), pick(limits, y))
-      :times(x, y) => max(max(pick(limits, x), pick(limits, y)), pick(sizes, x) * pick(sizes, y))
-    })
+    var limit: Int = all.size.ceil_div(2)
+    if step is :plus(x, y) | :times(x, y) {
+      limit = max(limit, max(pick(limits, x), pick(limits, y)))
+      (lefts, rights) = (pick(groups, x), pick(groups, y))
+      if step is :times(_, _) and lefts.size > 1 and rights.size > 1 {
+        pairs = unpaired(lefts, rights) * unpaired(rights, lefts)
+        for count in [lefts.size, rights.size, pairs, all.size] { limit = max(limit, count) }
+      }
+    }
 
-    expect graph.sufficient_groups(tag, max_groups: limit) == all
+    expect graph.sufficient_groups(tag, max_groups: max(limit, all.size)) == all
     tags.push(tag)
-    sizes.push(all.size)
+    groups.push(all)
     limits.push(limit)
   }
+}
+
+test "a sum with twice the limit's groups is allowed, if a factor then brings them within it" {
+  limit = each(2..20)
+  var graph = Graph<Int>.new()
+  rows = List.filled_by(2 * limit, row => graph.source(row))
+  first_row = graph.times(graph.sum(rows), rows[0])
+  either = graph.plus(first_row, graph.source(-1))
+  expect graph.sufficient_groups(either, max_groups: limit).size == 2
 }
 
 test "a limit that's just enough allows a large sum, join or chain of choices" {
