@@ -61,3 +61,29 @@ test "a term's work doesn't grow with the terms that use its sources in another 
   sum = sum_of_products(edit graph, terms)
   expect_groups(graph, sum, terms)
 }
+
+const row_count = 20_000
+
+fn balance(edit graph: Graph<Text>, rates: [Str]) -> Tag {
+  var total = Tag.zero()
+  for row in 0..row_count {
+    with_row = graph.plus(total, graph.source("r{row}"))
+    total = graph.times(with_row, graph.source(rates[row % rates.size]))
+  }
+
+  total
+}
+
+test "each row of a running balance is a group with the rate" {
+  var graph = Graph<Text>.new()
+  total = balance(edit graph, ["rate"])
+  expect_groups(graph, total, List.filled_by(row_count, row => ["r{row}", "rate"]))
+}
+
+test "only the last row of a balance does without one of two rates that take turns" {
+  var graph = Graph<Text>.new()
+  total = balance(edit graph, ["even", "odd"])
+  expect_groups(graph, total, List.filled_by(row_count, row => {
+    if row == row_count - 1 { ["r{row}", "odd"] } else { ["r{row}", "even", "odd"] }
+  }))
+}
