@@ -87,3 +87,42 @@ test "only the last row of a balance does without one of two rates that take tur
     if row == row_count - 1 { ["r{row}", "odd"] } else { ["r{row}", "even", "odd"] }
   }))
 }
+
+// What a running total is multiplied by after a row. A note is that row's own, and is optional.
+data Factor { rate: Few, fee: Few?, has_note: Bool }
+
+type Cycle = List<Factor> where 1 <= it.size <= 3
+
+fn Factor.labels(self) -> List<Text> {
+  if @fee is some(fee) { ["rate{@rate}", "fee{fee}"] } else { ["rate{@rate}"] }
+}
+
+test "a factor's work doesn't grow with the rows that already have it" (
+  cycle: Cycle,
+  leans_left: Bool,
+) {
+  rows = 8000
+  var graph = Graph<Text>.new(), total = Tag.zero(), expected = List<List<Text>>()
+  for at in 0..rows {
+    (row, next) = (graph.source("r{at}"), cycle[at % cycle.size])
+    var factor = product_of(edit graph, next.labels())
+    if next.has_note {
+      factor = graph.times(factor, graph.plus(graph.source("note{at}"), Tag.one()))
+    }
+
+    total = if leans_left {
+      graph.times(graph.plus(total, row), factor)
+    } else {
+      graph.times(factor, graph.plus(row, total))
+    }
+
+    var labels = Set.of(["r{at}"])
+    for later in at..min(at + cycle.size, rows) {
+      labels.extend(cycle[later % cycle.size].labels())
+    }
+
+    expected.push(labels.keys())
+  }
+
+  expect_groups(graph, total, expected)
+}
