@@ -1,13 +1,13 @@
 // Adds and multiplies the groups of sources that are enough for a result.
 
-import ./label_sets
+import ./group_lists { GroupList }
 import ./minimal_sets { are_smallest_first, covers, minimal, none_contains_another, split_by_cover }
 
 // Each of the groups is enough for a result, but some may contain others. Dropping those after
 // every step would make a long sum quadratic, so that waits until the groups or their labels have
 // doubled.
 pub type Family<Label: Key + Copy + Owned> {
-  groups: List<Set<Label>>,
+  list: GroupList<Label>,
   size_when_reduced: Size,
   weight_when_reduced: F64,
 }
@@ -24,23 +24,21 @@ fn check_limit(count: i128, max_groups: Size?) fails TooManyGroups {
   if max_groups is some(limit) and count > limit { fail TooManyGroups { max_groups: limit } }
 }
 
-// How many labels the groups hold between them. It only decides when to reduce, so it may round.
-fn weight<Label: Key + Copy + Owned>(groups: [Set<Label>]) -> F64 {
-  groups.sum(group => F64(group.size))
-}
-
 pub fn Family.of(take groups: List<Set<Label>>) -> Family<Label> {
   claim every set: Set<Label> { result.is_met_by(set) == covers(old groups, set) }
   claim result.size() <= (old groups).size
 
-  reduced = minimal(groups)
-  Family { size_when_reduced: reduced.size, weight_when_reduced: weight(reduced), groups: reduced }
+  list = GroupList.of(minimal(groups))
+  Family { size_when_reduced: list.groups.size, weight_when_reduced: list.weight, list }
 }
+
+// Returns how many groups it holds, including those that contain another.
+pub fn Family.size(self) -> Size { @list.groups.size }
 
 fn Family.within_limit(take groups: List<Set<Label>>, max_groups: Size?) -> Family<Label>
     fails TooManyGroups {
   family = Family.of(groups)
-  check_limit(family.groups.size, max_groups)
+  check_limit(family.size(), max_groups)
   family
 }
 
@@ -57,7 +55,7 @@ pub fn Family.into_minimal(take self, max_groups: Size?) -> List<Set<Label>> fai
     is_over((old self).size(), max_groups)
   }
 
-  groups = minimal(take @groups)
+  groups = minimal(@list.into_groups())
   check_limit(groups.size, max_groups)
   groups
 }
@@ -74,15 +72,15 @@ pub fn Family.plus(take self, take other: Family<Label>, max_groups: Size?) -> F
   claim if succeeds { result.size() <= most } else { is_over(most, max_groups) }
 
   var larger = self, smaller = other
-  if larger.groups.size < smaller.groups.size { swap(edit larger, edit smaller) }
-  larger.groups.append(take smaller.groups)
+  if larger.size() < smaller.size() { swap(edit larger, edit smaller) }
+  larger.list.append(take smaller.list)
   larger.weight_when_reduced = max(larger.weight_when_reduced, smaller.weight_when_reduced)
-  if larger.groups.size <= 2 * larger.size_when_reduced { return larger }
+  if larger.size() <= 2 * larger.size_when_reduced { return larger }
 
   // A sum can reach twice the limit without being reduced. Allowing that many here too means that
   // reducing it sooner never gets it refused.
-  family = Family.of(take larger.groups)
-  check_limit(family.groups.size.ceil_div(2), max_groups)
+  family = Family.of(larger.list.into_groups())
+  check_limit(family.size().ceil_div(2), max_groups)
   family
 }
 
@@ -100,10 +98,10 @@ pub fn Family.times(take self, take other: Family<Label>, max_groups: Size?) -> 
   // A side that comes down to one group makes no pairs. The smaller is tried first, so that such a
   // factor doesn't cost a pass over a long sum.
   var larger = self, smaller = other
-  if larger.groups.size < smaller.groups.size { swap(edit larger, edit smaller) }
-  var rights = minimal(take smaller.groups)
+  if larger.size() < smaller.size() { swap(edit larger, edit smaller) }
+  var rights = minimal(smaller.list.into_groups())
   if rights.size == 1 { return larger.with_group(rights.remove(0)) }
-  var lefts = minimal(take larger.groups)
+  var lefts = minimal(larger.list.into_groups())
   if lefts.size == 1 { return Family.of(rights).with_group(lefts.remove(0)) }
   check_limit(max(lefts.size, rights.size), max_groups)
 
@@ -133,14 +131,13 @@ fn Family.with_group(take self, take labels: Set<Label>) -> Family<Label> {
 
   // Groups that are about to get the same labels only differ in their others. So the ones that will
   // contain another can be dropped before the labels are copied into them.
-  to_copy = F64(@groups.size) * F64(labels.size)
-  if @groups.size > 1 and weight(@groups) + to_copy > 2.0 * @weight_when_reduced {
-    @groups = minimal(each_without(@groups, labels))
-    @size_when_reduced = min(@size_when_reduced, @groups.size)
-    @weight_when_reduced = weight(@groups) + F64(@groups.size) * F64(labels.size)
+  if @size() > 1 and @list.weight + @list.copies_for(labels) > 2.0 * @weight_when_reduced {
+    @list = GroupList.of(minimal(each_without(@list.groups, labels)))
+    @size_when_reduced = min(@size_when_reduced, @size())
+    @weight_when_reduced = @list.weight + @list.copies_for(labels)
   }
 
-  @groups = each_with(take @groups, labels)
+  @list.add_to_each(labels)
   self
 }
 
@@ -157,7 +154,6 @@ fn each_without<Label: Key + Copy + Owned>(
   groups.map(group => group.difference(labels))
 }
 
-// Adds the labels to every group in place, so that a long product takes linear time.
 fn each_with<Label: Key + Copy + Owned>(
   take groups: List<Set<Label>>,
   take labels: Set<Label>,
@@ -168,9 +164,9 @@ fn each_with<Label: Key + Copy + Owned>(
 
   claim result.size == (old groups).size
 
-  if groups.size == 1 { return [label_sets.union(groups.remove(0), labels)] }
-  for edit group in groups { group.add_all(labels) }
-  groups
+  var list = GroupList.of(groups)
+  list.add_to_each(labels)
+  list.into_groups()
 }
 
 fn unions_of_pairs<Label: Key + Copy + Owned>(
@@ -195,10 +191,7 @@ fn unions_of_pairs<Label: Key + Copy + Owned>(
 }
 
 // Whether the set has all of some group.
-pub spec fn Family.is_met_by(self, set: Set<Label>) -> Bool { covers(@groups, set) }
-
-// How many groups it holds, including those that contain another.
-pub spec fn Family.size(self) -> Int { @groups.size }
+pub spec fn Family.is_met_by(self, set: Set<Label>) -> Bool { covers(@list.groups, set) }
 
 pub spec fn is_over(count: Int, max_groups: Size?) -> Bool {
   max_groups is some(limit) and count > limit
