@@ -142,3 +142,25 @@ test "a stage's work doesn't grow with the one long group that passes through it
   for fallback in [for_input, for_output] { flat = with_fallback(edit graph, flat, fallback, true) }
   expect group_sizes(graph, chain) == group_sizes(graph, flat)
 }
+
+const order_count = 5000
+
+fn expect_groups(graph: Graph<Int>, tag: Tag, expected: [Set<Int>]) {
+  groups = tasks.isolated(limits: limits, () => graph.sufficient_groups(tag, max_groups: 1000))
+  expect groups.map(group => group.size) == expected.map(group => group.size)
+  expect expected.all(group => groups.has(group))
+}
+
+test "a batch of orders that each ship from east or west has two groups" {
+  (east, west, estimate) = (-1, -2, -3)
+  var graph = Graph<Int>.new()
+  in_stock = graph.plus(graph.source(east), graph.source(west))
+  rows = List.filled_by(order_count, row => row)
+  orders = rows.map(row => graph.times(graph.source(row), in_stock))
+  batch = graph.product(orders)
+  or_estimate = graph.plus(batch, graph.source(estimate))
+
+  (by_east, by_west) = (Set.of(rows + [east]), Set.of(rows + [west]))
+  expect_groups(graph, batch, [by_east, by_west])
+  expect_groups(graph, or_estimate, [Set.of([estimate]), by_east, by_west])
+}
