@@ -164,3 +164,38 @@ test "a batch of orders that each ship from east or west has two groups" {
   expect_groups(graph, batch, [by_east, by_west])
   expect_groups(graph, or_estimate, [Set.of([estimate]), by_east, by_west])
 }
+
+type Depot = Int where -4 <= it <= -1
+type Route = List<Depot> where 1 <= it.size <= 2
+type Routes = List<Route> where 2 <= it.size <= 3
+
+// An order needs its row and any of the routes. Its row is in every route, or else is joined once.
+data Order { routes: Routes, has_row_in_routes: Bool }
+
+fn Order.tag_in(self, edit graph: Graph<Int>, row: Tag) -> Tag {
+  routes = @routes.map(route => {
+    depots = route.map(depot => graph.source(depot))
+    graph.product(if @has_row_in_routes { depots + [row] } else { depots })
+  })
+
+  any_route = graph.sum(routes)
+  if @has_row_in_routes { any_route } else { graph.times(row, any_route) }
+}
+
+test "a factor's work doesn't grow with the sources that every group has" (
+  orders: [Order; 2],
+  leans_left: Bool,
+) {
+  var graph = Graph<Int>.new(), batch = Tag.one()
+  rows = List.filled_by(2000, row => row)
+  for row in rows {
+    source = graph.source(row)
+    order = orders[row % 2].tag_in(edit graph, source)
+    batch = if leans_left { graph.times(batch, order) } else { graph.times(order, batch) }
+  }
+
+  // Each group has all the rows, and a group of what's left without them.
+  without_rows = orders.map(order => order.tag_in(edit graph, Tag.one()))
+  both = graph.product(without_rows)
+  expect_groups(graph, batch, graph.sufficient_groups(both).map(group => group.union(Set.of(rows))))
+}
