@@ -1,12 +1,16 @@
 // Adds and multiplies the groups of sources that are enough for a result.
 
 import ./group_lists { GroupList }
+import ./label_sets
 import ./minimal_sets { are_smallest_first, covers, minimal, none_contains_another, split_by_cover }
 
 // Each of the groups is enough for a result, but some may contain others. Dropping those after
 // every step would make a long sum quadratic, so that waits until the groups or their labels have
 // doubled.
 pub type Family<Label: Key + Copy + Owned> {
+  // Some labels that every group has. They're left out of the list, so that a product doesn't copy
+  // or compare them.
+  common: Set<Label>,
   list: GroupList<Label>,
   size_when_reduced: Size,
   weight_when_reduced: F64,
@@ -28,19 +32,16 @@ pub fn Family.of(take groups: List<Set<Label>>) -> Family<Label> {
   claim every set: Set<Label> { result.is_met_by(set) == covers(old groups, set) }
   claim result.size() <= (old groups).size
 
-  list = GroupList.of(minimal(groups))
-  Family { size_when_reduced: list.groups.size, weight_when_reduced: list.weight, list }
+  Family.reduced(Set(), minimal(groups))
+}
+
+fn Family.reduced(take common: Set<Label>, take groups: List<Set<Label>>) -> Family<Label> {
+  list = GroupList.of(groups)
+  Family { size_when_reduced: list.groups.size, weight_when_reduced: list.weight, common, list }
 }
 
 // Returns how many groups it holds, including those that contain another.
 pub fn Family.size(self) -> Size { @list.groups.size }
-
-fn Family.within_limit(take groups: List<Set<Label>>, max_groups: Size?) -> Family<Label>
-    fails TooManyGroups {
-  family = Family.of(groups)
-  check_limit(family.size(), max_groups)
-  family
-}
 
 // Returns the groups that contain no other, with the smallest first.
 pub fn Family.into_minimal(take self, max_groups: Size?) -> List<Set<Label>> fails TooManyGroups {
@@ -55,6 +56,7 @@ pub fn Family.into_minimal(take self, max_groups: Size?) -> List<Set<Label>> fai
     is_over((old self).size(), max_groups)
   }
 
+  @spread_common()
   groups = minimal(@list.into_groups())
   check_limit(groups.size, max_groups)
   groups
@@ -73,6 +75,8 @@ pub fn Family.plus(take self, take other: Family<Label>, max_groups: Size?) -> F
 
   var larger = self, smaller = other
   if larger.size() < smaller.size() { swap(edit larger, edit smaller) }
+  larger.spread_common()
+  smaller.spread_common()
   larger.list.append(take smaller.list)
   larger.weight_when_reduced = max(larger.weight_when_reduced, smaller.weight_when_reduced)
   if larger.size() <= 2 * larger.size_when_reduced { return larger }
@@ -100,14 +104,22 @@ pub fn Family.times(take self, take other: Family<Label>, max_groups: Size?) -> 
   var larger = self, smaller = other
   if larger.size() < smaller.size() { swap(edit larger, edit smaller) }
   var rights = minimal(smaller.list.into_groups())
-  if rights.size == 1 { return larger.with_group(rights.remove(0)) }
+  if rights.size == 1 {
+    return larger.with_group(label_sets.union(take smaller.common, rights.remove(0)))
+  }
+
   var lefts = minimal(larger.list.into_groups())
-  if lefts.size == 1 { return Family.of(rights).with_group(lefts.remove(0)) }
+  if lefts.size == 1 {
+    group = label_sets.union(take larger.common, lefts.remove(0))
+    return Family.reduced(take smaller.common, rights).with_group(group)
+  }
+
   check_limit(max(lefts.size, rights.size), max_groups)
 
   // A group that's enough for both sides needs no partner. So a sum that's joined to itself, or to
   // one that's nearly the same, doesn't make every pair only to drop it.
-  (left, right) = split_by_cover(lefts, rights)
+  (left, right) =
+    split_by_cover(each_without(lefts, smaller.common), each_without(rights, larger.common))
   proof no_more_than_all_pairs(
     left.covered.size,
     left.others.size,
@@ -118,7 +130,22 @@ pub fn Family.times(take self, take other: Family<Label>, max_groups: Size?) -> 
   )
   check_limit(i128(left.others.size) * right.others.size, max_groups)
   pairs = unions_of_pairs(left.others, right.others)
-  Family.within_limit(left.covered + right.covered + pairs, max_groups)
+  groups = minimal(left.covered + right.covered + pairs)
+  check_limit(groups.size, max_groups)
+
+  shared = label_sets.in_all(groups)
+  common = label_sets.union(take larger.common, take smaller.common)
+  Family.reduced(common.union(shared), each_without(groups, shared))
+}
+
+// Moves the common labels into each group.
+fn Family.spread_common(edit self) {
+  claim every set: Set<Label> { covers(@list.groups, set) == (old self).is_met_by(set) }
+  claim @common.is_empty() and @size() == (old self).size()
+
+  if @common.is_empty() { return }
+  @weight_when_reduced += @list.copies_for(@common)
+  @list.add_to_each(replace(edit @common, Set()))
 }
 
 // Multiplies by a single group.
@@ -129,10 +156,13 @@ fn Family.with_group(take self, take labels: Set<Label>) -> Family<Label> {
 
   claim result.size() <= (old self).size()
 
+  label_sets.remove_all(edit labels, @common)
+
   // Groups that are about to get the same labels only differ in their others. So the ones that will
   // contain another can be dropped before the labels are copied into them.
   if @size() > 1 and @list.weight + @list.copies_for(labels) > 2.0 * @weight_when_reduced {
-    @list = GroupList.of(minimal(each_without(@list.groups, labels)))
+    groups = replace(edit @list, GroupList.of([])).into_groups()
+    @list = GroupList.of(minimal(each_without(groups, labels)))
     @size_when_reduced = min(@size_when_reduced, @size())
     @weight_when_reduced = @list.weight + @list.copies_for(labels)
   }
@@ -142,16 +172,18 @@ fn Family.with_group(take self, take labels: Set<Label>) -> Family<Label> {
 }
 
 fn each_without<Label: Key + Copy + Owned>(
-  groups: [Set<Label>],
+  take groups: List<Set<Label>>,
   labels: Set<Label>,
 ) -> List<Set<Label>> {
   claim every set: Set<Label> {
-    if set.has_all(labels) { covers(result, set) == covers(groups, set) }
+    if set.has_all(labels) { covers(result, set) == covers(old groups, set) }
   }
 
-  claim result.size == groups.size
+  claim result.size == (old groups).size
 
-  groups.map(group => group.difference(labels))
+  if labels.is_empty() { return groups }
+  for edit group in groups { label_sets.remove_all(edit group, labels) }
+  groups
 }
 
 fn each_with<Label: Key + Copy + Owned>(
@@ -191,7 +223,9 @@ fn unions_of_pairs<Label: Key + Copy + Owned>(
 }
 
 // Whether the set has all of some group.
-pub spec fn Family.is_met_by(self, set: Set<Label>) -> Bool { covers(@list.groups, set) }
+pub spec fn Family.is_met_by(self, set: Set<Label>) -> Bool {
+  set.has_all(@common) and covers(@list.groups, set)
+}
 
 pub spec fn is_over(count: Int, max_groups: Size?) -> Bool {
   max_groups is some(limit) and count > limit
