@@ -115,6 +115,8 @@ pub fn Family.times(take self, take other: Family<Label>, max_groups: Size?) -> 
   }
 
   check_limit(max(lefts.size, rights.size), max_groups)
+  lefts = factor_out(lefts, edit larger.common)
+  rights = factor_out(rights, edit smaller.common)
 
   // A group that's enough for both sides needs no partner. So a sum that's joined to itself, or to
   // one that's nearly the same, doesn't make every pair only to drop it.
@@ -132,10 +134,24 @@ pub fn Family.times(take self, take other: Family<Label>, max_groups: Size?) -> 
   pairs = unions_of_pairs(left.others, right.others)
   groups = minimal(left.covered + right.covered + pairs)
   check_limit(groups.size, max_groups)
+  Family.reduced(label_sets.union(take larger.common, take smaller.common), groups)
+}
+
+// Moves the labels that every group has to the common ones.
+fn factor_out<Label: Key + Copy + Owned>(
+  take groups: List<Set<Label>>,
+  edit common: Set<Label>,
+) -> List<Set<Label>> {
+  claim every set: Set<Label> {
+    (set.has_all(common) and covers(result, set))
+      == (set.has_all(old common) and covers(old groups, set))
+  }
+
+  claim result.size == (old groups).size
 
   shared = label_sets.in_all(groups)
-  common = label_sets.union(take larger.common, take smaller.common)
-  Family.reduced(common.union(shared), each_without(groups, shared))
+  common.add_all(shared)
+  each_without(groups, shared)
 }
 
 // Moves the common labels into each group.

@@ -30,26 +30,38 @@ pub fn SubsetIndex.add(edit self, set: Set<Label>) {
     @covers(other) == ((old self).covers(other) or other.has_all(set))
   }
 
-  // It goes as far as it can by the edges that are there. If sets with the same labels in another
-  // order each had a path of their own, a search would have to follow them all.
-  var at: Size = root, is_on_path = List.filled(set.size, false)
-  for _ in 0..set.size {
-    invariant at < @nodes.size and @nodes[at].is_within(set) and is_on_path.size == set.size
-    invariant every i in 0..set.size { not is_on_path[i] or @nodes[at].path.has(set.key_at(i)) }
+  // Most sets can follow an earlier one's path in their own order, which is the quickest way.
+  var at: Size = root, next = 0
+  while next < set.size and @nodes[at].children.get(set.key_at(next)) is some(child) {
+    invariant at < @nodes.size and @nodes[at].is_within(set) and 0 <= next <= set.size
+    invariant every i in 0..next { @nodes[at].path.has(set.key_at(i)) }
+
+    at = child
+    next += 1
+  }
+
+  // Before it adds an edge, it follows any other that it can. If each order of the same labels had
+  // a path of its own, a search would have to try them all.
+  var taken_early = Set<Int>()
+  for _ in next + 1..set.size {
+    invariant at < @nodes.size and @nodes[at].is_within(set)
+    invariant every i in 0..set.size {
+      if i < next or taken_early.has(i) { @nodes[at].path.has(set.key_at(i)) }
+    }
 
     (position, child) = @nodes[at].edge_in(set) else break
-    is_on_path[position] = true
+    taken_early.add(position)
     at = child
   }
 
-  for position in 0..set.size {
+  for position in next..set.size {
     invariant is_trie(@nodes) and only_branches_were_added(old @nodes, @nodes) and at < @nodes.size
     invariant @nodes[at].is_within(set)
     invariant every i in 0..set.size {
-      if is_on_path[i] or i < position { @nodes[at].path.has(set.key_at(i)) }
+      if i < position or taken_early.has(i) { @nodes[at].path.has(set.key_at(i)) }
     }
 
-    if not is_on_path[position] { at = child_or_insert(edit @nodes, at, set.key_at(position)) }
+    if not taken_early.has(position) { at = child_or_insert(edit @nodes, at, set.key_at(position)) }
   }
 
   @nodes[at].ends_a_set = true
