@@ -127,8 +127,8 @@ pub fn Family.times(take self, take other: Family<Label>, max_groups: Size?) -> 
     left.others.size,
     right.covered.size,
     right.others.size,
-    (old self).size(),
-    (old other).size(),
+    max((old self).size(), (old other).size()),
+    min((old self).size(), (old other).size()),
   )
   check_limit(i128(left.others.size) * right.others.size, max_groups)
   pairs = unions_of_pairs(left.others, right.others)

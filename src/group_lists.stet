@@ -64,6 +64,14 @@ fn GroupList.given_all(self, labels: Set<Label>) -> Size {
   claim result <= @groups.size and every at in 0..result { @groups[at].has_all(labels) }
 
   var count: Size = @groups.size
-  for label in labels { count = min(count, @given.get(label) else return 0) }
+  for label in labels {
+    invariant count <= @groups.size
+    invariant every each in labels {
+      _rest.has(each) or (@given.get(each) is some(given) and count <= given)
+    }
+
+    count = min(count, @given.get(label) else return 0)
+  }
+
   count
 }

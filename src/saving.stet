@@ -60,10 +60,13 @@ pub fn Graph.load<Label: Key + Copy + Owned + Fingerprinted + Bytes<Anywhere>>(
 
   claim @extends(old self) and @keeps_sources_in_place(old self)
 
-  // A save always loads, as the expressions that were saved, and only adds their sources.
+  // A save always loads, as the expressions that were saved, and only adds their sources. That
+  // leaves out results with a label that `source` refuses, which no pipeline can have built.
   claim every saver: Graph<Label> {
     every tags: List<Tag> {
-      if saver.is_saved_as(tags, saved) {
+      if saver.is_saved_as(tags, saved) and every label: Label {
+        not (saver.is_used_by(label, tags.map(tag => tag.part)) and fingerprints.is_refused(label))
+      } {
         succeeds
           and result.size == tags.size
           and every i, tag in tags { @expression(result[i]) == saver.expression(tag) }
