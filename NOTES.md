@@ -1,7 +1,10 @@
 # Notes
 
 ## Open questions about the spec
-None.
+- Is it all right that a few label types need a line for `Fingerprinted`, though their bytes leave
+  nothing out? They're those that can't be read back: a record with a private `Literal`, and a type
+  whose own reader doesn't undo its writer. Reading a label back is how a loss is found, so they're
+  refused, to keep rule 10.
 
 ## Rules that must always hold
 1. Evaluating a tag gives exactly the value that computing from the start would have given.

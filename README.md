@@ -41,7 +41,8 @@ them.
 
 **A label** is a value that can be a Map's key and is `Fingerprinted`. Text, numbers, and the
 tuples, lists, variants and `data` records that are made of them need nothing more. A record with
-private fields needs the line `Row is Fingerprinted { may read }`, which mustn't skip a field. Generic
+private fields needs the line `Row is Fingerprinted { may read }`, which mustn't skip a field. If it
+does, a graph may accept another's tag whose label only differs there, and answer wrongly. Generic
 code that calls `source` has to ask for the trait too.
 
 Any other type that's `Bytes`, such as a date, is told apart by its bytes. If they leave something
@@ -184,23 +185,15 @@ sum or a product of a million sources, each takes about a second or less. For ma
 share parts, `survivors` and `evaluate_all` visit those parts once for all of them.
 
 - `indispensable` takes about half a second on 100,000 rows' shares of a total, or on the stages of
-  a 100,000-day running product. It's still quadratic where many parts use a long one, since each
-  use costs a step for every 4,096 of its sources: a million shares take 20 seconds.
-- `indispensable` can also take a lot of memory if many long parts are each used early and again
-  late. The stages of a million-day product take 6 GB if they're added from the latest. And 100,000
-  shares of two totals with interleaved sources take over 4 GB if they're both added and multiplied.
+  a 100,000-day running product.
+- `cheapest` takes about 2 seconds and 0.25 GB on 400,000 stages of `x{i} = x{i-1} * x{i-2} * r{i}`.
 - `sufficient_groups` first finds the indispensable sources, whatever the limit. If those are
   enough, they're the one group, so such a result takes about as long as `indispensable`.
-- For a result with two or more groups, it goes on to find the groups of every part, so a short
-  answer can be slow. A million rows that each have the same backup take a few seconds. But it
-  copies a shared part's groups for each use, so `s + estimate` takes 7 seconds if s is the sum of
-  20,000 shares. A chain of alternatives that carries two or more long groups is quadratic too, and
-  takes seconds for 10,000 stages. And `a + a * x + b` has two groups, but is as much work as `x`.
-- Some answers are huge. A product of 100 pairs of alternatives has 2^100 groups, and squaring a tag
-  doubles the digits of its count. There's no limit unless you pass `max_groups`, and then the call
-  fails with `TooManyGroups` and never returns a shorter list. It limits the number of groups, and
-  not their length or the time.
-- No call has a budget for time or memory. About 35 squarings of a sum exhaust memory in `count`.
+- For any other result, it finds the groups of every part. A million rows that each have the same
+  backup take a few seconds. These take about a second or less:
+  - the product of `r{i} * (east + west)`, for 50,000 rows;
+  - `total = (total + r{i}) * rate` for 200,000 rows, or the same with `note{i} + one` for the rate;
+  - a sum of 20,000 products that each have the same ten sources in any order, and a row.
 - `save` takes time for the parts that it saves, and `load` for its bytes, however large the graph
   is. Each takes about half a second on a sum of a million sources. A sum or a product is saved in
   about 11 bytes, and a source in about 5 more than its label.
@@ -208,8 +201,51 @@ share parts, `survivors` and `evaluate_all` visit those parts once for all of th
   are withdrawn. That's up to a second on a sum of a million sources. It also holds a copy of what's
   left while it runs.
 
+### What's still slow
+No call has a budget for time or memory. These shapes take time or memory that's quadratic or worse,
+though most have short answers. In them, `r{i}` is row i's source, and a share is `r{i} * total`,
+where the total is the product of all the rows.
+
+**`sufficient_groups`, for a result with two or more groups**
+
+| Shape | Example | Takes |
+|-|-|-|
+| A part with many groups, or a long one, that's used many times | The sum of all the subtotals of a sum | 7 s for 10,000 rows |
+| | The sum of the shares, plus `estimate` | 16 s for 20,000 |
+| | `x = (x * east + x * west) * r{i}` | 7 s for 10,000 |
+| Two long groups beside a short one, at every step | The product of `r{i} * (east + west) + backup` | 13 s for 10,000 |
+| Many groups that are multiplied by a choice, at every step | `total = (total + r{i}) * (east + west)` | 6 s for 5,000 |
+| Many long groups that nearly contain one another | A sum of products that each have 45 of 50 depots, and then a row | 13 s for 20,000 |
+| A join whose pairs nearly all contain another | `(s * a + x) * (s * b + x)`, where s is a sum of rows | 4 s and 2.6 GB for 3,000 |
+| A part with many groups that the result doesn't need | `a + a * x + b`, where x is a product of 20 pairs of alternatives | 8 s and 3.6 GB |
+
+**`indispensable`, and so `sufficient_groups` for any result**
+
+| Shape | Example | Takes |
+|-|-|-|
+| A long part that's used many times | The sum of the shares | 20 s for a million rows |
+| Many long parts that are each used early and again late | The stages of a running product, added from the latest | 6 GB for a million |
+| | Shares of two totals with interleaved sources, both added and multiplied | Over 4 GB for 100,000 |
+
+**`cheapest` and `count`, whose numbers are exact**
+
+The first three use the forecast `x{i} = x{i-1} * x{i-2} * r{i}`.
+
+| Shape | Example | Takes |
+|-|-|-|
+| Costs that gain digits at every stage | The last stage plus `estimate` | 12 s for a million stages |
+| Many such costs that are each used early and again late | All the stages, added from the latest | 1.8 GB for 200,000 |
+| Many sources that are each used a huge number of times | The last stage, if every source is free | 1.8 GB for 200,000 |
+| A count whose digits double at every step | `x = x * x`, starting from `a + b` | All memory, in about 35 steps |
+
+Some lists of groups are huge, too. A product of 100 pairs of alternatives has 2^100. There's no
+limit unless you pass `max_groups`, and then the call fails with `TooManyGroups` and never returns a
+shorter list. It limits the number of groups, and not their length or the time. It may also refuse a
+short answer that takes too many groups or pairs to find, as the first table's last two do.
+
 ## What's proved
-The code is the same for every type of label, but its proofs are only checked for some.
+Apart from how a label is read, the code is the same for every type of label. But its proofs are
+only checked for some.
 
 | Calls | Proved for labels that are |
 |-|-|
@@ -275,14 +311,14 @@ functions that this folder's programs pass, and not for yours.
 ## What's only tested
 Generated pipelines are compared with a model that lists every derivation, and with one that writes
 each expression out in full. test/large.stet tries a million sources, test/shares.stet times 100,000
-shares and stages, and test/saves.stet times large and small saves. Only those tests and examples
-cover:
+shares and stages, test/long_runs.stet limits the time and memory of long chains and sums, and
+test/saves.stet times large and small saves. Only those tests and examples cover:
 - that a graph refuses another's tags, and that tags of different expressions from two graphs
   aren't equal;
 - that a label whose bytes leave something out is refused, by the build, `source` or `load`;
 - `formula`;
-- that `max_groups` stops the work early, and only refuses a result if a part has more groups or a
-  product has more pairs;
+- that `max_groups` stops the work early, and only refuses a result for a part with over twice as
+  many groups, or a product with more groups or pairs;
 - that a semiring is called once for each sum and product, and a function that values labels once
   for each source. Those calls are counted for `evaluate`, `evaluate_all`, `cheapest` and
   `confidence`;
