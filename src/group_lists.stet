@@ -65,7 +65,6 @@ fn GroupList.given_all(self, labels: Set<Label>) -> Size {
 
   var count: Size = @groups.size
   for label in labels {
-    invariant count <= @groups.size
     invariant every each in labels {
       _rest.has(each) or (@given.get(each) is some(given) and count <= given)
     }
