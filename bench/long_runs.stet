@@ -1,7 +1,7 @@
 // Builds long forecasts, batches, balances and sums of deliveries, and asks about each. That's
 // promised within 10 seconds and 1 GB.
 //
-// The labels are Ints, for the reason that shares.stet gives. A row's label is its number.
+// The labels are Ints, for the reason that test/shares.stet gives. A row's label is its number.
 
 import big { Nat }
 import provenance { CostOverflow, Graph, Tag, TooManyGroups }
