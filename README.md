@@ -310,7 +310,7 @@ functions that this folder's programs pass, and not for yours.
 
 ## What's only tested
 Generated pipelines are compared with a model that lists every derivation, and with one that writes
-each expression out in full. test/large.stet tries a million sources, test/shares.stet times 100,000
+each expression out in full. slow/large.stet tries a million sources, test/shares.stet times 100,000
 shares and stages, test/long_runs.sh limits the time and memory of long chains and sums, and
 test/saves.stet times large and small saves. Only those tests and examples cover:
 - that a graph refuses another's tags, and that tags of different expressions from two graphs
