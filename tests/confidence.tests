@@ -41,3 +41,13 @@ test "it rounds just as computing from the start does" (steps: List<Step>, input
     direct.push(expected)
   }
 }
+
+test "a confidence that's too small for an F64 is 0, though the result has a derivation" {
+  var graph = Graph<Int>.new()
+  rows = List.filled_by(1075, row => graph.source(row))
+  (smallest, too_small) = (graph.product(rows[..1074]), graph.product(rows))
+
+  expect graph.confidence(smallest, _ => 0.5) == 5e-324
+  expect graph.confidence(too_small, _ => 0.5) == 0.0
+  expect graph.count(too_small).to_u64() == 1 and graph.survives(too_small, Set())
+}

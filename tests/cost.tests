@@ -48,6 +48,14 @@ test "only the cheapest derivation's cost has to fit in an Int" {
   expect graph.cheapest(balanced, cost => cost)?.cost == -2
 }
 
+test "a cost that doesn't fit is shown as that" {
+  var graph = Graph<Int>.new()
+  rows = List.filled_by(3, row => graph.source(row))
+  product = graph.product(rows)
+  expect graph.cheapest(product, _ => Int.max_value()) fails error
+    and "{error}" == "the cheapest derivation's cost doesn't fit in an Int"
+}
+
 test "a derivation can use a source more times than an Int can count" {
   var graph = Graph<Text>.new()
   var tag = graph.source("free")

@@ -190,3 +190,39 @@ test "a limit stops a large join before its pairs are made" {
   joined = graph.product(sides)
   expect graph.sufficient_groups(joined, max_groups: 20_000) fails TooManyGroups { .. }
 }
+
+test "a refusal is shown with its limit" {
+  var graph = Graph<Int>.new()
+  rows = List.filled_by(3, row => graph.source(row))
+  sum = graph.sum(rows)
+  expect graph.sufficient_groups(sum, max_groups: 2) fails error
+    and "{error}" == "finding the sufficient groups takes more than max_groups (2)"
+}
+
+test "a sum that's joined to itself through two other sources only needs a limit of its rows" {
+  var graph = Graph<Text>.new()
+  labels: List<Text> = List.filled_by(5000, row => "r{row}")
+  rows = labels.map(label => graph.source(label))
+  sum = graph.sum(rows)
+  sides = [graph.times(sum, graph.source("a")), graph.times(sum, graph.source("b"))]
+  joined = graph.product(sides)
+
+  groups = graph.sufficient_groups(joined, max_groups: 5000)
+  expected: List<List<Text>> = labels.map(label => ["a", "b", label])
+  expect groups.map(group => group.keys().sorted()).sorted() == expected.sorted()
+  expect graph.sufficient_groups(joined, max_groups: 4999) fails TooManyGroups { max_groups: 4999 }
+}
+
+test "an alternative can replace just one of a batch's two groups" {
+  var graph = Graph<Text>.new()
+  (r0, r1, east) = (graph.source("r0"), graph.source("r1"), graph.source("east"))
+  in_stock = graph.plus(east, graph.source("west"))
+  orders = [graph.times(r0, in_stock), graph.times(r1, in_stock)]
+  ways = [graph.product(orders), graph.times(r0, east)]
+  either = graph.sum(ways)
+
+  expect graph.count(either).to_u64() == 5
+  expect graph.indispensable(either) == Set<Text>.of(["r0"])
+  expect graph.sufficient_groups(either)
+    == [Set<Text>.of(["r0", "east"]), Set<Text>.of(["r0", "r1", "west"])]
+}

@@ -171,6 +171,13 @@ test "a label that wouldn't load as itself only stops a save that uses it" {
   expect graph.load(saved) == [kept]
 }
 
+test "a label that can't be saved is shown as that" {
+  var graph = Graph<Forgetful>.new()
+  lost = graph.source(Forgetful { line: 7 })
+  expect graph.save([lost]) fails error
+    and "{error}" == "a label can't be saved, since it wouldn't be read back as itself"
+}
+
 test "saving refuses another graph's tag" {
   day = tuesday()
   var other = Graph<Text>.new()

@@ -3,6 +3,7 @@
 import bytes { Anywhere, Bytes }
 import codec
 import provenance { Fingerprinted, Graph, Tag, UnsavableLabel }
+import time
 import ./calls { failed_check }
 
 // The results are ships, east and west.
@@ -76,6 +77,34 @@ test "a graph that loads keeps a withdrawn source of its own" {
   west = graph.source("west")
   expect loaded[0] == graph.times(orders, west)
   expect graph.count(own).to_u64() == 1
+}
+
+test "a withdrawal isn't remembered, and a misspelled one does nothing" {
+  var graph = Graph<Text>.new(), later = Graph<Text>.new()
+  (a, b, c) = (graph.source("a"), graph.source("b"), graph.source("c"))
+  result = graph.plus(graph.times(a, b), c)
+
+  without_a = later.load(graph.save([result], Set<Text>.of(["a"])))[0]
+  with_a = later.load(graph.save([result]))[0]
+  either = later.plus(without_a, with_a)
+  expect later.formula(either) == "c + a * b + c"
+  expect later.count(either).to_u64() == 3
+  expect later.sources(either) == ["c", "a", "b"]
+  expect later.sufficient_groups(either) == [Set<Text>.of(["c"]), Set<Text>.of(["a", "b"])]
+  expect later.part_count() == 6
+
+  expect graph.save([result], Set<Text>.of(["A"])) == graph.save([result])
+}
+
+test "a date needs no declaration to be tagged, withdrawn and loaded" {
+  var graph = Graph<time.Date>.new(), later = Graph<time.Date>.new()
+  dates = [7, 8, 9].map(day => time.Date.read("2027-01-0{day}") else panic("it's a date"))
+  days = dates.map(date => graph.source(date))
+  result = graph.times(graph.plus(days[0], days[1]), days[2])
+
+  loaded = later.load(graph.save([result], Set.of([dates[0]])))
+  expect later.formula(loaded[0]) == "2027-01-08 * 2027-01-09"
+  expect later.part_count() == 3
 }
 
 fn expect_only_b_is_left<Label: Key + Copy + Owned + Fingerprinted + Bytes<Anywhere>>(
