@@ -24,8 +24,8 @@ part src/saved_meaning
 import ./src/fingerprints
 
 // What a label needs besides being a key. Text, numbers, and the tuples, lists, variants and `data`
-// records that are made of them have it already. A record with private fields needs the line
-// `Row is Fingerprinted { may read }`.
+// records that are made of them have it already, and so does a type that's `Bytes` and reads back
+// as itself. Any other record with private fields needs `Row is Fingerprinted { may read }`.
 pub trait Fingerprinted = fingerprints.Fingerprinted
 
 // Stands for an expression in a Graph. It holds the expression's position and its fingerprint, so a

@@ -2,6 +2,7 @@
 
 import bytes { Anywhere, Bytes }
 import ./frames { LoadError }
+import ./label_bytes
 
 // Makes one part. Its numbers are the positions of earlier steps.
 pub type Step<Label: Key + Copy + Owned> =
@@ -60,12 +61,8 @@ fn encode_label<Label: Key + Copy + Owned + Bytes<Anywhere>>(label: Label) -> Li
     fails UnsavableLabel {
   claim if succeeds { reads_as(result, label) }
 
-  var written = List<u8>()
-  bytes.encode_deep_to(label, edit written) catch TooDeep(_) { fail UnsavableLabel {} }
-
   // If it loaded as another label, its results would be said to survive its withdrawal.
-  if bytes.try_decode<Label>(written) != some(label) { fail UnsavableLabel {} }
-  written
+  label_bytes.for_save(label) else fail UnsavableLabel {}
 }
 
 fn decode_label<Label: Key + Copy + Owned + Bytes<Anywhere>>(written: [u8]) -> Label

@@ -153,24 +153,16 @@ every variant of Fingerprinted is Fingerprinted {
 
 // Such as a Decimal, a date or a UUID, whose parts can't be read from here.
 every other Bytes<Anywhere> + Equal + Owned is Fingerprinted {
-  const skips_no_field: () = refuse_a_skip(Self.facts.name, label_bytes.skip_a_field<Self>)
+  const build_check: () = label_bytes.refuse_skipped_fields<Self>(Self.facts.name)
 
   fn fingerprint(self) -> u64 {
-    _ = skips_no_field  // Naming it runs its check when the program is built.
-    if not label_bytes.hold_all_of(self) {
+    _ = build_check  // Naming it makes it run when the program is built.
+    if not label_bytes.can_fingerprint(self) {
       panic("a label's bytes leave something out: add the line `T is Fingerprinted \{ may read }`")
     }
 
     xxh.xxh64(bytes.encode(self))
   }
 
-  fn has_fingerprint(self) -> Bool { label_bytes.hold_all_of(self) }
-}
-
-fn refuse_a_skip(name: Str, skips_a_field: Bool) fails Refused {
-  if not skips_a_field { return }
-  fail Refused {
-    message: "{name}'s bytes skip a field, so they can't tell its labels apart. Import "
-      + "provenance's `Fingerprinted`, and add the line `{name} is Fingerprinted \{ may read }`.",
-  }
+  fn has_fingerprint(self) -> Bool { label_bytes.can_fingerprint(self) }
 }
