@@ -1,6 +1,7 @@
 // Some results apart from any graph, and the bytes that they're saved as.
 
 import bytes { Anywhere, Bytes }
+import ./fingerprints { Fingerprinted, is_refused }
 import ./frames { LoadError }
 import ./label_bytes
 
@@ -43,12 +44,11 @@ pub fn encode<Label: Key + Copy + Owned + Bytes<Anywhere>>(excerpt: Excerpt<Labe
   frames.around(bytes.encode(body))
 }
 
-pub fn decode<Label: Key + Copy + Owned + Bytes<Anywhere>>(saved: [u8]) -> Excerpt<Label>
-    fails LoadError {
+pub fn decode<Label: Key + Copy + Owned + Fingerprinted + Bytes<Anywhere>>(
+  saved: [u8],
+) -> Excerpt<Label> fails LoadError {
   claim every excerpt: Excerpt<Label> {
-    if spells(saved, excerpt) and have_distinct_labels(excerpt.steps) {
-      succeeds and result == excerpt
-    }
+    if spells(saved, excerpt) and labels_fit(excerpt.steps) { succeeds and result == excerpt }
   }
 
   body = bytes.try_decode<Body>(frames.body_of(saved)) else fail :not_a_save
@@ -65,9 +65,13 @@ fn encode_label<Label: Key + Copy + Owned + Bytes<Anywhere>>(label: Label) -> Li
   label_bytes.for_save(label) else fail UnsavableLabel {}
 }
 
-fn decode_label<Label: Key + Copy + Owned + Bytes<Anywhere>>(written: [u8]) -> Label
+fn decode_label<Label: Key + Copy + Owned + Fingerprinted + Bytes<Anywhere>>(written: [u8]) -> Label
     fails LoadError {
-  bytes.try_decode<Label>(written) else fail :labels_dont_fit
+  label = bytes.try_decode<Label>(written) else fail :labels_dont_fit
+
+  // `source` would panic on it, partway through the load.
+  if is_refused(label) { fail :labels_dont_fit }
+  label
 }
 
 fn Excerpt.relabeled<Label: Key + Copy + Owned, Other: Key + Copy + Owned, E>(
@@ -97,6 +101,12 @@ fn Excerpt.repeats_a_label(self) -> Bool {
   }
 
   false
+}
+
+// Whether a graph could tag each label, as a source of its own.
+pub spec fn labels_fit<Label: Key + Copy + Owned + Fingerprinted>(steps: [Step<Label>]) -> Bool {
+  have_distinct_labels(steps)
+    and every step in steps { not (step is :source(label) and is_refused(label)) }
 }
 
 pub spec fn have_distinct_labels<Label: Key + Copy + Owned>(steps: [Step<Label>]) -> Bool {

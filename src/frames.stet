@@ -7,9 +7,13 @@
 import xxh
 
 pub type LoadError =
-  | not_a_save       // The bytes aren't a save, or were cut short, added to or changed.
-  | later_form(u32)  // A later version of this package wrote them, in the form with this number.
-  | labels_dont_fit  // A label can't be read as the graph's type, or two would be read as one.
+  // The bytes aren't a save, or were cut short, added to or changed.
+  | not_a_save
+  // A later version of this package wrote them, in the form with this number.
+  | later_form(u32)
+  // A label can't be read as the graph's type, or is read as one that `source` refuses, or two
+  // would be read as one.
+  | labels_dont_fit
 
 LoadError is Shown {
   fn text(self) -> LogLine {

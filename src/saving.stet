@@ -79,12 +79,7 @@ pub fn Graph.load<Label: Key + Copy + Owned + Fingerprinted + Bytes<Anywhere>>(
     }
   }
 
-  excerpt = excerpts.decode<Label>(saved)
-  if excerpt.steps.any(step => step is :source(label) and fingerprints.is_refused(label)) {
-    fail :labels_dont_fit
-  }
-
-  @build(excerpt)
+  @build(excerpts.decode<Label>(saved))
 }
 
 // The parts stay in the order they were made, since `sources` and `formula` go by that.
