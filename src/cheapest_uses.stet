@@ -15,7 +15,7 @@ fn Graph.cheapest_uses(
   proved require @has_part(whole) and @are_choices_of(whole, by_second, _cost_of)
   claim @expression_of(whole).cheapest_derivation(_cost_of).is_tallied_by(result)
 
-  parts = @parts_of(whole)
+  parts = @parts_of([whole])
   var pending = Map<Part, Nat>(), sources = List<(Label, Nat)>()
   pending[whole] = Nat.from_u64(1)
   for at, part in reverse parts {

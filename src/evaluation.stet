@@ -358,13 +358,13 @@ fn operands_first(take parts: List<Part>) -> List<Part> {
   parts
 }
 
-// Returns each part of the whole once, in the order they were made.
-fn Graph.parts_of(self, whole: Part) -> List<Part> {
-  proved require @has_part(whole)
-  claim every part: Part { result.has(part) == @contains(whole, part) }
+// Returns each part of the results once, in the order they were made.
+fn Graph.parts_of(self, results: [Part]) -> List<Part> {
+  proved require every whole in results { @has_part(whole) }
+  claim every part: Part { result.has(part) == @is_needed(part, results) }
   claim are_in_order(result)
 
-  operands_first(@count_uses([whole]).keys())
+  operands_first(@count_uses(results).keys())
 }
 
 // Returns an operand's value. Its last use gets the value itself and not a copy, so that a long sum

@@ -13,7 +13,7 @@ fn Graph.remains(self, results: [Part], withdrawn: Set<Label>) -> Remains<Label>
   claim never panics
   claim terminates
 
-  parts = operands_first(@count_uses(results).keys())
+  parts = @parts_of(results)
   var graph = Graph<Label>.new(), left_of = Map<Part, Tag>()
   for done, part in parts {
     invariant every each in parts[..done] { left_of.has(each) }

@@ -89,7 +89,7 @@ fn Graph.excerpt(self, results: [Part]) -> Excerpt<Label> {
   claim never panics
   claim terminates
 
-  parts = operands_first(@count_uses(results).keys())
+  parts = @parts_of(results)
   var steps = List<Step<Label>>(), positions = Map<Part, Size>()
   for done, part in parts {
     invariant steps.size == done

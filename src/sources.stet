@@ -20,7 +20,7 @@ pub fn Graph.sources(self, tag: Tag) -> List<Label> {
   claim never panics
   claim terminates
 
-  parts = @parts_of(tag.part)
+  parts = @parts_of([tag.part])
   var labels = List<Label>()
   for done, part in parts {
     invariant every label: Label {
