@@ -69,7 +69,7 @@ fn Graph.only_group(self, whole: Part, plan: Plan) -> Set<Label>? {
     every group: Set<Label> { not is_only_group(group, @derivations_of(whole)) }
   }
 
-  needed = try @needed_by(whole, plan)
+  needed = try @indispensable_of(whole, plan)
   if @is_enough_by(whole, plan, needed, label => needed.has(label)) { needed } else { none }
 }
 

@@ -52,7 +52,7 @@ pub fn split_by_cover<Label: Key + Copy + Owned>(
 
   left_index = index_for(lefts, rights)
   right_index = index_for(rights, lefts)
-  (split_by(lefts, left_index), split_by(rights, right_index))
+  (split_covered(lefts, left_index), split_covered(rights, right_index))
 }
 
 // Indexes the subsets that are small enough to be inside one of the sets.
@@ -73,7 +73,7 @@ fn index_for<Label: Key + Copy + Owned>(
   index
 }
 
-fn split_by<Label: Key + Copy + Owned>(
+fn split_covered<Label: Key + Copy + Owned>(
   take sets: List<Set<Label>>,
   index: SubsetIndex<Label>,
 ) -> Split<Label> {

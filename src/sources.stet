@@ -92,12 +92,12 @@ pub fn Graph.indispensable(self, tag: Tag) -> Set<Label>? {
   claim never panics
   claim terminates
 
-  @needed_by(tag.part, @plan([tag.part]))
+  @indispensable_of(tag.part, @plan([tag.part]))
 }
 
 // A part that many rows use hands each of them its set of indispensable sources. So those sets hold
 // the sources' numbers, and not their labels, which makes them cheap to share.
-fn Graph.needed_by(self, whole: Part, take plan: Plan) -> Set<Label>? {
+fn Graph.indispensable_of(self, whole: Part, take plan: Plan) -> Set<Label>? {
   proved require @has_part(whole) and @is_plan_for(plan, [whole])
   claim (result is none) == (@derivations_of(whole).size == 0)
   claim if result is some(needed) {
@@ -118,7 +118,7 @@ fn Graph.needed_by(self, whole: Part, take plan: Plan) -> Set<Label>? {
     other_sources_are_not_needed(self, whole, plan.order, label)
   }
 
-  numbers = try @numbers_needed_by(whole, plan, sources, label => some(number_of(label, sources)))
+  numbers = try @needed_numbers_by(whole, plan, sources, label => some(number_of(label, sources)))
   var needed = Set<Label>()
   for number in 0..sources.size {
     invariant every label: Label {
@@ -169,7 +169,7 @@ Needing is Semiring {
   fn times(self, take a: NumberSet?, take b: NumberSet?) -> NumberSet? { (try a).union(try b) }
 }
 
-fn Graph.numbers_needed_by(
+fn Graph.needed_numbers_by(
   self,
   whole: Part,
   take plan: Plan,
