@@ -94,39 +94,29 @@ fn Graph.choose(
   claim result.cost.amount() == @expression_of(whole).least_cost(_cost_of)
   claim @are_choices_of(whole, result.by_second, _cost_of)
 
-  plan = @plan([whole])
-  order = take plan.order
-  var uses = take plan.uses, costs = Map<Part, Cost>(), by_second = Set<Part>()
-  proof results_are_scheduled(self, order, [whole])
-  for done, part in order {
+  var evaluation = Evaluation<Cost>.of(@plan([whole])), by_second = Set<Part>()
+  while evaluation.next_part() is some(part) {
+    invariant @is_under_way(evaluation, [whole], Costing {}, exact_cost_of)
     invariant every each: Part {
-      uses_of(uses, each) == Int(each == whole) + @uses_by(order[done..], each)
+      by_second.has(each)
+        == (evaluation.order[..evaluation.done].has(each) and @is_cheaper_by_second(each, _cost_of))
     }
 
-    invariant every each in order[..done] {
-      if uses_of(uses, each) > 0 { costs.has(each) }
-    }
+    decreases evaluation.order.size - evaluation.done
 
-    invariant every each, cost in costs {
-      identical(some(cost), @expression_of(each).computed(Costing {}, exact_cost_of))
-    }
-
-    invariant every each: Part {
-      by_second.has(each) == (order[..done].has(each) and @is_cheaper_by_second(each, _cost_of))
-    }
-
-    proof taking_the_next(self, [whole], order, done)
     if @nodes.key_at(part.index) is :sum(a, b) {
+      proof taking_the_next(self, [whole], evaluation.order, evaluation.done)
       proof costing_is_right(@expression_of(a), _cost_of, exact_cost_of)
       proof costing_is_right(@expression_of(b), _cost_of, exact_cost_of)
-      if costs[b].is_less_than(costs[a]) { by_second.add(part) }
+      if evaluation.values[b].is_less_than(evaluation.values[a]) { by_second.add(part) }
     }
 
-    costs[part] = @evaluate_part(part, edit costs, edit uses, Costing {}, exact_cost_of)
+    @evaluate_next(edit evaluation, [whole], Costing {}, exact_cost_of)
   }
 
+  proof results_are_scheduled(self, evaluation.order, [whole])
   proof costing_is_right(@expression_of(whole), _cost_of, exact_cost_of)
-  Choices { cost: costs[whole], by_second }
+  Choices { cost: evaluation.values[whole], by_second }
 }
 
 spec fn Graph.is_cheaper_by_second(self, part: Part, cost_of: fn(Label) -> Int) -> Bool {

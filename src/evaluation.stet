@@ -113,32 +113,60 @@ fn Graph.values<Label: Key + Copy + Owned, S: Semiring, E>(
     any whole in results { @expression_of(whole).has_failing_step(semiring, value_of) }
   }
 
-  order = take plan.order
-  var uses = take plan.uses, values = Map<Part, S.Value>()
-  prove every whole in results { order.has(whole) and results.count_of(whole) > 0 } by {
-    results_are_scheduled(self, order, results)
+  var evaluation = Evaluation<S.Value>.of(plan)
+  while evaluation.next_part() is not none {
+    invariant @is_under_way(evaluation, results, semiring, value_of)
+    decreases evaluation.order.size - evaluation.done
+
+    @evaluate_next(edit evaluation, results, semiring, value_of)
   }
 
-  for done, part in order {
-    invariant every each: Part {
-      uses_of(uses, each) == results.count_of(each) + @uses_by(order[done..], each)
-    }
+  proof results_are_scheduled(self, evaluation.order, results)
+  take evaluation.values
+}
 
-    // A value is kept for as long as it has a use left.
-    invariant every each in order[..done] {
-      if uses_of(uses, each) > 0 { values.has(each) }
-    }
+// A plan that's being followed: how many of its parts are done, the uses that are left, and the
+// values that those need.
+data Evaluation<Value: Owned + Copy> {
+  order: List<Part>,
+  done: Size,
+  uses: Map<Part, Int>,
+  values: Map<Part, Value>,
+}
 
-    invariant every each, value in values {
-      identical(some(value), @expression_of(each).computed(semiring, value_of))
-    }
+fn Evaluation.of(take plan: Plan) -> Evaluation<Value> {
+  Evaluation { order: take plan.order, done: 0, uses: take plan.uses, values: Map() }
+}
 
-    proof taking_the_next(self, results, order, done)
-    proof a_failure_reaches_a_result(self, results, part, semiring, value_of)
-    values[part] = @evaluate_part(part, edit values, edit uses, semiring, value_of)
+fn Evaluation.next_part(self) -> Part? { @order.get(@done) }
+
+// Evaluates one more part. A question that needs more than the results' values can look at the
+// evaluation between these calls.
+inline fn Graph.evaluate_next<Label: Key + Copy + Owned, S: Semiring, E>(
+  self,
+  edit evaluation: Evaluation<S.Value>,
+  _results: [Part],
+  semiring: S,
+  value_of: fn(Label) -> S.Value fails E,
+) fails S.Failure | E {
+  proved require @is_under_way(evaluation, _results, semiring, value_of)
+  proved require evaluation.done < evaluation.order.size
+  claim evaluation.order == (old evaluation).order
+  claim if succeeds {
+    evaluation.done == (old evaluation).done + 1
+      and @is_under_way(evaluation, _results, semiring, value_of)
   }
 
-  values
+  claim if fails {
+    any whole in _results { @expression_of(whole).has_failing_step(semiring, value_of) }
+  }
+
+  part = evaluation.order[evaluation.done]
+  proof taking_the_next(self, _results, evaluation.order, evaluation.done)
+  proof a_failure_reaches_a_result(self, _results, part, semiring, value_of)
+  value = @evaluate_part(part, edit evaluation.values, edit evaluation.uses, semiring, value_of)
+  evaluation.values[part] = value
+  evaluation.done += 1
 }
 
 // Returns one part's value, and spends one use of each of its operands.

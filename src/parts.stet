@@ -77,6 +77,29 @@ spec fn Graph.is_plan_for(self, plan: Plan, results: [Part]) -> Bool {
   @is_schedule(plan.order, results) and @are_use_counts(plan.uses, results, plan.order)
 }
 
+// Whether the evaluation has followed a plan for these results, as far as it has got.
+spec fn Graph.is_under_way<Label: Key + Copy + Owned, S: Semiring, E>(
+  self,
+  evaluation: Evaluation<S.Value>,
+  results: [Part],
+  semiring: S,
+  value_of: fn(Label) -> S.Value fails E,
+) -> Bool {
+  Evaluation { order, done, uses, values } = evaluation
+  done <= order.size
+    and @is_schedule(order, results)
+    and (every part: Part {
+      uses_of(uses, part) == results.count_of(part) + @uses_by(order[done..], part)
+    })
+    // A value is kept for as long as it has a use left.
+    and (every part in order[..done] {
+      if uses_of(uses, part) > 0 { values.has(part) }
+    })
+    and every part, value in values {
+      identical(some(value), @expression_of(part).computed(semiring, value_of))
+    }
+}
+
 // Whether the values are as they were, apart from dropping some that have no use left.
 spec fn keeps_values_in_use<Value: Owned + Copy>(
   before: Map<Part, Value>,
