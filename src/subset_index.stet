@@ -30,60 +30,73 @@ pub fn SubsetIndex.add(edit self, set: Set<Label>) {
     @covers(other) == ((old self).covers(other) or other.has_all(set))
   }
 
-  // Most sets can follow an earlier one's path in their own order, which is the quickest way.
-  var at: Size = root, next = 0
-  while next < set.size and @nodes[at].children.get(set.key_at(next)) is some(child) {
-    invariant at < @nodes.size and @nodes[at].is_within(set) and 0 <= next <= set.size
-    invariant every i in 0..next { @nodes[at].path.has(set.key_at(i)) }
-
-    at = child
-    next += 1
-  }
-
-  // Before it adds an edge, it follows any other that it can. If each order of the same labels had
-  // a path of its own, a search would have to try them all.
-  var taken_early = Set<Int>()
-  for _ in next + 1..set.size {
-    invariant at < @nodes.size and @nodes[at].is_within(set)
-    invariant every i in 0..set.size {
-      if i < next or taken_early.has(i) { @nodes[at].path.has(set.key_at(i)) }
-    }
-
-    (position, child) = @nodes[at].edge_in(set) else break
-    taken_early.add(position)
-    at = child
-  }
-
-  for position in next..set.size {
-    invariant is_trie(@nodes) and only_branches_were_added(old @nodes, @nodes) and at < @nodes.size
-    invariant @nodes[at].is_within(set)
-    invariant every i in 0..set.size {
-      if i < position or taken_early.has(i) { @nodes[at].path.has(set.key_at(i)) }
-    }
-
-    if not taken_early.has(position) { at = child_or_insert(edit @nodes, at, set.key_at(position)) }
-  }
-
-  @nodes[at].ends_a_set = true
+  var walk = @follow_in_order(set)
+  @follow_in_any_order(set, edit walk)
+  end = add_the_rest(edit @nodes, set, walk)
+  @nodes[end].ends_a_set = true
 }
 
-// Finds a child whose label is in the set. It returns that label's position there, and the child.
-fn Node.edge_in(self, set: Set<Label>) -> (Int, Size)? {
-  claim if result is some((position, child)) {
-    0 <= position < set.size and @children.get(set.key_at(position)) == child
+// How far a set has been followed from the root. The path to the node `at` has the set's first
+// `in_order` labels, and those whose positions are in `out_of_order`.
+data Walk { at: Size, in_order: Size, out_of_order: Set<Int> }
+
+// Most sets can follow an earlier one's path in their own order, which is the quickest way.
+inline fn SubsetIndex.follow_in_order(self, set: Set<Label>) -> Walk {
+  claim is_walk_of(result, set, @nodes)
+
+  var walk = Walk { at: root, in_order: 0, out_of_order: Set() }
+  while walk.in_order < set.size {
+    invariant is_walk_of(walk, set, @nodes)
+
+    walk.at = @nodes[walk.at].children.get(set.key_at(walk.in_order)) else break
+    walk.in_order += 1
   }
 
-  if @children.size <= set.size {
-    for label, child in @children {
-      if set.position(label) is some(position) { return (position, child) }
+  walk
+}
+
+// Follows any edge that it can, so that no edge is added without need. If each order of the same
+// labels had a path of its own, a search would have to try them all.
+inline fn SubsetIndex.follow_in_any_order(self, set: Set<Label>, edit walk: Walk) {
+  proved require is_walk_of(walk, set, @nodes)
+  claim is_walk_of(walk, set, @nodes)
+
+  // The last label has no other order, so it needs no search. `add_the_rest` finds its edge if
+  // there is one.
+  labels_left = set.size - walk.in_order
+  for _ in 0..labels_left - 1 {
+    invariant is_walk_of(walk, set, @nodes)
+
+    (position, child) = @nodes[walk.at].edge_in(set) else break
+    walk.out_of_order.add(position)
+    walk.at = child
+  }
+}
+
+// Extends the walk's path by the labels that it doesn't have yet, and returns the node at its end.
+inline fn add_the_rest<Label: Key + Copy + Owned>(
+  edit nodes: List<Node<Label>>,
+  set: Set<Label>,
+  walk: Walk,
+) -> Size {
+  proved require is_trie(nodes) and is_walk_of(walk, set, nodes)
+  claim is_trie(nodes) and only_branches_were_added(old nodes, nodes)
+  claim result < nodes.size and nodes[result].is_within(set)
+  claim every i in 0..set.size { nodes[result].path.has(set.key_at(i)) }
+
+  var end: Size = walk.at
+  for position in walk.in_order..set.size {
+    invariant is_trie(nodes) and only_branches_were_added(old nodes, nodes) and end < nodes.size
+    invariant nodes[end].is_within(set)
+    invariant every i in 0..set.size {
+      if i < position or walk.out_of_order.has(i) { nodes[end].path.has(set.key_at(i)) }
     }
-  } else {
-    for position in 0..set.size {
-      if @children.get(set.key_at(position)) is some(child) { return (position, child) }
-    }
+
+    if walk.out_of_order.has(position) { continue }
+    end = child_or_insert(edit nodes, end, set.key_at(position))
   }
 
-  none
+  end
 }
 
 fn child_or_insert<Label: Key + Copy + Owned>(
@@ -174,6 +187,27 @@ fn Node.push_children_in(self, set: Set<Label>, edit reached: List<Size>) {
   }
 }
 
+// Finds a child whose label is in the set. It returns that label's position there, and the child.
+// Like `push_children_in`, it goes through the smaller side, since either may be huge. But it stops
+// at the first match, and needs no list.
+fn Node.edge_in(self, set: Set<Label>) -> (Int, Size)? {
+  claim if result is some((position, child)) {
+    0 <= position < set.size and @children.get(set.key_at(position)) == child
+  }
+
+  if @children.size <= set.size {
+    for label, child in @children {
+      if set.position(label) is some(position) { return (position, child) }
+    }
+  } else {
+    for position in 0..set.size {
+      if @children.get(set.key_at(position)) is some(child) { return (position, child) }
+    }
+  }
+
+  none
+}
+
 // Whether some stored set is inside this one.
 pub spec fn SubsetIndex.covers(self, set: Set<Label>) -> Bool {
   any node in @nodes { node.ends_a_set and node.is_within(set) }
@@ -181,6 +215,19 @@ pub spec fn SubsetIndex.covers(self, set: Set<Label>) -> Bool {
 
 spec fn Node.is_within(self, set: Set<Label>) -> Bool {
   every label in @path { set.has(label) }
+}
+
+spec fn is_walk_of<Label: Key + Copy + Owned>(
+  walk: Walk,
+  set: Set<Label>,
+  nodes: [Node<Label>],
+) -> Bool {
+  walk.at < nodes.size
+    and walk.in_order <= set.size
+    and nodes[walk.at].is_within(set)
+    and every i in 0..set.size {
+      if i < walk.in_order or walk.out_of_order.has(i) { nodes[walk.at].path.has(set.key_at(i)) }
+    }
 }
 
 spec fn Node.is_explored(self, set: Set<Label>, reached: [Size]) -> Bool {

@@ -16,3 +16,11 @@ test "the order of a set's labels doesn't matter" {
   expect index.has_subset_of(Set<Color>.of([:green, :blue, :red]))
   expect not index.has_subset_of(Set<Color>.of([:red, :blue]))
 }
+
+test "the same labels in another order add no node" (colors: List<Color>, turn: u8) {
+  var index = SubsetIndex<Color>.new()
+  index.add(Set.of(colors))
+  cut = Int(turn) % (colors.size + 1)
+  index.add(Set.of(colors[..cut] + colors[cut..].reversed()))
+  expect index.nodes.size == 1 + Set.of(colors).size
+}
