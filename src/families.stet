@@ -1,19 +1,18 @@
 // Adds and multiplies the groups of sources that are enough for a result.
 
+import ./baselines { Baseline }
 import ./group_lists { GroupList }
 import ./label_sets
 import ./minimal_sets { are_smallest_first, covers, minimal, none_contains_another, split_by_cover }
 
-// Each of the groups is enough for a result, but some may contain others. Dropping those after
-// every step would make a long sum quadratic, so that waits until the groups or their labels have
-// doubled.
+// Each of the groups is enough for a result, but some may contain others. The baseline says when to
+// drop those.
 pub type Family<Label: Key + Copy + Owned> {
   // Some labels that every group has. They're left out of the list, so that a product doesn't copy
   // or compare them.
   common: Set<Label>,
   list: GroupList<Label>,
-  size_when_reduced: Size,
-  weight_when_reduced: F64,
+  baseline: Baseline,
 }
 
 pub data TooManyGroups { max_groups: Size }
@@ -37,7 +36,7 @@ pub fn Family.of(take groups: List<Set<Label>>) -> Family<Label> {
 
 fn Family.reduced(take common: Set<Label>, take groups: List<Set<Label>>) -> Family<Label> {
   list = GroupList.of(groups)
-  Family { size_when_reduced: list.groups.size, weight_when_reduced: list.weight, common, list }
+  Family { baseline: Baseline.new(list.groups.size, list.weight), common, list }
 }
 
 // Returns how many groups it holds, including those that contain another.
@@ -78,8 +77,8 @@ pub fn Family.plus(take self, take other: Family<Label>, max_groups: Size?) -> F
   larger.spread_common()
   smaller.spread_common()
   larger.list.append(take smaller.list)
-  larger.weight_when_reduced = max(larger.weight_when_reduced, smaller.weight_when_reduced)
-  if larger.size() <= 2 * larger.size_when_reduced { return larger }
+  larger.baseline.allow_for_sum(smaller.baseline)
+  if not larger.baseline.is_doubled_in_size(larger.size()) { return larger }
 
   // A sum can reach twice the limit without being reduced. Allowing that many here too means that
   // reducing it sooner never gets it refused.
@@ -160,7 +159,7 @@ fn Family.spread_common(edit self) {
   claim @common.is_empty() and @size() == (old self).size()
 
   if @common.is_empty() { return }
-  @weight_when_reduced += @list.copies_for(@common)
+  @baseline.allow_for_copies(@list.copies_for(@common))
   @list.add_to_each(replace(edit @common, Set()))
 }
 
@@ -176,11 +175,10 @@ fn Family.with_group(take self, take labels: Set<Label>) -> Family<Label> {
 
   // Groups that are about to get the same labels only differ in their others. So the ones that will
   // contain another can be dropped before the labels are copied into them.
-  if @size() > 1 and @list.weight + @list.copies_for(labels) > 2.0 * @weight_when_reduced {
+  if @size() > 1 and @baseline.is_doubled_in_weight(@list.weight + @list.copies_for(labels)) {
     groups = replace(edit @list, GroupList.of([])).into_groups()
     @list = GroupList.of(minimal(each_without(groups, labels)))
-    @size_when_reduced = min(@size_when_reduced, @size())
-    @weight_when_reduced = @list.weight + @list.copies_for(labels)
+    @baseline.restart_after_product(@size(), @list.weight + @list.copies_for(labels))
   }
 
   @list.add_to_each(labels)
