@@ -27,16 +27,20 @@ fn check_limit(count: i128, max_groups: Size?) fails TooManyGroups {
   if max_groups is some(limit) and count > limit { fail TooManyGroups { max_groups: limit } }
 }
 
+fn minimal_within<Label: Key + Copy + Owned>(
+  take groups: List<Set<Label>>,
+  max_groups: Size?,
+) -> List<Set<Label>> fails TooManyGroups {
+  kept = minimal(groups)
+  check_limit(kept.size, max_groups)
+  kept
+}
+
 pub fn Family.of(take groups: List<Set<Label>>) -> Family<Label> {
   claim every set: Set<Label> { result.is_met_by(set) == covers(old groups, set) }
   claim result.size() <= (old groups).size
 
-  Family.reduced(Set(), minimal(groups))
-}
-
-fn Family.reduced(take common: Set<Label>, take groups: List<Set<Label>>) -> Family<Label> {
-  list = GroupList.of(groups)
-  Family { baseline: Baseline.new(list.groups.size, list.weight), common, list }
+  Reduced { common: Set(), groups: minimal(groups) }.into_family()
 }
 
 // Returns how many groups it holds, including those that contain another.
@@ -56,9 +60,7 @@ pub fn Family.into_minimal(take self, max_groups: Size?) -> List<Set<Label>> fai
   }
 
   @spread_common()
-  groups = minimal(@list.into_groups())
-  check_limit(groups.size, max_groups)
-  groups
+  minimal_within(@list.into_groups(), max_groups)
 }
 
 pub fn Family.plus(take self, take other: Family<Label>, max_groups: Size?) -> Family<Label>
@@ -100,57 +102,16 @@ pub fn Family.times(take self, take other: Family<Label>, max_groups: Size?) -> 
 
   // A side that comes down to one group makes no pairs. The smaller is tried first, so that such a
   // factor doesn't cost a pass over a long sum.
-  var larger = self, smaller = other
-  if larger.size() < smaller.size() { swap(edit larger, edit smaller) }
-  var rights = minimal(smaller.list.into_groups())
-  if rights.size == 1 {
-    return larger.with_group(label_sets.union(take smaller.common, rights.remove(0)))
+  if @size() < other.size() { swap(edit self, edit other) }
+  smaller = other.into_reduced()
+  if smaller.groups.size == 1 { return @with_group(smaller.into_only_group()) }
+
+  larger = @into_reduced()
+  if larger.groups.size == 1 {
+    return smaller.into_family().with_group(larger.into_only_group())
   }
 
-  var lefts = minimal(larger.list.into_groups())
-  if lefts.size == 1 {
-    group = label_sets.union(take larger.common, lefts.remove(0))
-    return Family.reduced(take smaller.common, rights).with_group(group)
-  }
-
-  check_limit(max(lefts.size, rights.size), max_groups)
-  lefts = factor_out(lefts, edit larger.common)
-  rights = factor_out(rights, edit smaller.common)
-
-  // A group that's enough for both sides needs no partner. So a sum that's joined to itself, or to
-  // one that's nearly the same, doesn't make every pair only to drop it.
-  (left, right) =
-    split_by_cover(each_without(lefts, smaller.common), each_without(rights, larger.common))
-  proof no_more_than_all_pairs(
-    left.covered.size,
-    left.others.size,
-    right.covered.size,
-    right.others.size,
-    max((old self).size(), (old other).size()),
-    min((old self).size(), (old other).size()),
-  )
-  check_limit(i128(left.others.size) * right.others.size, max_groups)
-  pairs = unions_of_pairs(left.others, right.others)
-  groups = minimal(left.covered + right.covered + pairs)
-  check_limit(groups.size, max_groups)
-  Family.reduced(label_sets.union(take larger.common, take smaller.common), groups)
-}
-
-// Moves the labels that every group has to the common ones.
-fn factor_out<Label: Key + Copy + Owned>(
-  take groups: List<Set<Label>>,
-  edit common: Set<Label>,
-) -> List<Set<Label>> {
-  claim every set: Set<Label> {
-    (set.has_all(common) and covers(result, set))
-      == (set.has_all(old common) and covers(old groups, set))
-  }
-
-  claim result.size == (old groups).size
-
-  shared = label_sets.in_all(groups)
-  common.add_all(shared)
-  each_without(groups, shared)
+  larger.times(smaller, max_groups).into_family()
 }
 
 // Moves the common labels into each group.
@@ -176,8 +137,9 @@ fn Family.with_group(take self, take labels: Set<Label>) -> Family<Label> {
   // Groups that are about to get the same labels only differ in their others. So the ones that will
   // contain another can be dropped before the labels are copied into them.
   if @size() > 1 and @baseline.is_doubled_in_weight(@list.weight + @list.copies_for(labels)) {
-    groups = replace(edit @list, GroupList.of([])).into_groups()
-    @list = GroupList.of(minimal(each_without(groups, labels)))
+    var groups = replace(edit @list, GroupList.of([])).into_groups()
+    remove_from_each(edit groups, labels)
+    @list = GroupList.of(minimal(groups))
     @baseline.restart_after_product(@size(), @list.weight + @list.copies_for(labels))
   }
 
@@ -185,19 +147,93 @@ fn Family.with_group(take self, take labels: Set<Label>) -> Family<Label> {
   self
 }
 
-fn each_without<Label: Key + Copy + Owned>(
-  take groups: List<Set<Label>>,
-  labels: Set<Label>,
-) -> List<Set<Label>> {
+// A family whose groups contain no other, as each side of a product is before they're paired.
+data Reduced<Label: Key + Copy + Owned> { common: Set<Label>, groups: List<Set<Label>> }
+
+fn Family.into_reduced(take self) -> Reduced<Label> {
+  Reduced { common: take @common, groups: minimal(@list.into_groups()) }
+}
+
+fn Reduced.into_family(take self) -> Family<Label> {
+  list = GroupList.of(take @groups)
+  Family { baseline: Baseline.new(list.groups.size, list.weight), common: take @common, list }
+}
+
+fn Reduced.into_only_group(take self) -> Set<Label> {
+  proved require @groups.size == 1
+
+  label_sets.union(take @common, @groups.remove(0))
+}
+
+// Sets aside the labels that all of either side's groups have, and only joins what's left.
+fn Reduced.times(take self, take other: Reduced<Label>, max_groups: Size?) -> Reduced<Label>
+    fails TooManyGroups {
+  proved require @groups.size != 1 and other.groups.size != 1
+
+  check_limit(max(@groups.size, other.groups.size), max_groups)
+  @factor_out()
+  other.factor_out()
+  remove_from_each(edit @groups, other.common)
+  remove_from_each(edit other.groups, @common)
+  groups = join(take @groups, take other.groups, max_groups)
+  Reduced { common: label_sets.union(take @common, take other.common), groups }
+}
+
+// Moves the labels that every group has to the common ones.
+fn Reduced.factor_out(edit self) {
   claim every set: Set<Label> {
-    if set.has_all(labels) { covers(result, set) == covers(old groups, set) }
+    (set.has_all(@common) and covers(@groups, set))
+      == (set.has_all(old @common) and covers(old @groups, set))
   }
 
-  claim result.size == (old groups).size
+  claim @groups.size == (old @groups).size
 
-  if labels.is_empty() { return groups }
+  shared = label_sets.in_all(@groups)
+  @common.add_all(shared)
+  remove_from_each(edit @groups, shared)
+}
+
+// Returns the smallest groups that are enough for both lists.
+fn join<Label: Key + Copy + Owned>(
+  take lefts: List<Set<Label>>,
+  take rights: List<Set<Label>>,
+  max_groups: Size?,
+) -> List<Set<Label>> fails TooManyGroups {
+  proved require lefts.size != 1 and rights.size != 1
+  claim if succeeds {
+    every set: Set<Label> {
+      covers(result, set) == (covers(old lefts, set) and covers(old rights, set))
+    }
+  }
+
+  spec most = max((old lefts).size, 1) * max((old rights).size, 1)
+  claim if succeeds { result.size <= most } else { is_over(most, max_groups) }
+
+  // A group that's enough for both sides needs no partner. So a sum that's joined to itself, or to
+  // one that's nearly the same, doesn't make every pair only to drop it.
+  (left_split, right_split) = split_by_cover(lefts, rights)
+  proof no_more_than_all_pairs(
+    left_split.covered.size,
+    left_split.others.size,
+    right_split.covered.size,
+    right_split.others.size,
+    (old lefts).size,
+    (old rights).size,
+  )
+  check_limit(i128(left_split.others.size) * right_split.others.size, max_groups)
+  pairs = unions_of_pairs(left_split.others, right_split.others)
+  minimal_within(left_split.covered + right_split.covered + pairs, max_groups)
+}
+
+fn remove_from_each<Label: Key + Copy + Owned>(edit groups: List<Set<Label>>, labels: Set<Label>) {
+  claim every set: Set<Label> {
+    if set.has_all(labels) { covers(groups, set) == covers(old groups, set) }
+  }
+
+  claim groups.size == (old groups).size
+
+  if labels.is_empty() { return }
   for edit group in groups { label_sets.remove_all(edit group, labels) }
-  groups
 }
 
 fn each_with<Label: Key + Copy + Owned>(
