@@ -2,8 +2,8 @@
 
 import provenance { Graph, Tag }
 import ./calls { Call, failed_check, make_call }
-import ./pipelines { Source, Step, apply }
-import ./written { Written, written_step }
+import ./pipelines { Step }
+import ./written { WrittenRun }
 
 fn expect_refused<Label: Key + Copy + Owned + Shown>(graph: Graph<Label>, tags: [Tag], call: Call) {
   for tag in tags {
@@ -87,26 +87,7 @@ test "a copy's product is refused if it only differs in a label of the caller's 
   expect_products_refused(a, original, x, copied, y)
 }
 
-// A graph, with the tags that it has made and what each stood for then.
-data History {
-  graph: Graph<Source> = Graph<Source>.new(),
-  tags: List<Tag> = [Tag.zero(), Tag.one()],
-  written: List<Written> = [Written { text: "0" }, Written { text: "1" }],
-}
-
-// A text can double at each step, so this leaves out a step whose text would be too long.
-fn History.after(take self, steps: [Step]) -> History {
-  for step in steps {
-    next = written_step(@written, step)
-    if next.text.size > 1000 { continue }
-    @tags.push(apply(edit @graph, @tags, step))
-    @written.push(next)
-  }
-
-  self
-}
-
-fn expect_no_tag_misread(maker: History, reader: History) {
+fn expect_no_tag_misread(maker: WrittenRun, reader: WrittenRun) {
   for i, tag in maker.tags {
     expect maker.graph.has(tag)
     expect reader.graph.has(tag) == reader.tags.has(tag)
@@ -124,7 +105,7 @@ test "a graph only accepts a tag as the expression that it was made for" (
   in_copy: List<Step>,
   in_both: List<Step>,
 ) {
-  shared = History {}.after(before_copy)
+  shared = WrittenRun {}.after(before_copy)
   original = shared.after(in_original + in_both)
   copied = shared.after(in_copy + in_both)
   expect_no_tag_misread(original, copied)

@@ -2,46 +2,17 @@
 
 import provenance { Graph, Semiring, Tag }
 import xxh
-import ./pipelines { Derivation, Source, Step, all_sets, apply, pick, run }
-import ./written { Written, written_step }
-
-// A graph, the steps that ran, the tag and the expression of each, and the sources in the order
-// they were tagged.
-data Built {
-  graph: Graph<Source>,
-  steps: List<Step> = [],
-  tags: List<Tag> = [Tag.zero(), Tag.one()],
-  written: List<Written> = [Written { text: "0" }, Written { text: "1" }],
-  tagged: Set<Source> = Set(),
-}
+import ./pipelines { Derivation, Source, Step, all_sets, pick, run }
+import ./written { WrittenRun, parts_in }
 
 // Sources come in any order, and some never do.
 data Pipeline { sources: List<Source>, steps: List<Step> }
 
-// A text can double at each step, so this leaves out a step whose text would be too long.
-fn Pipeline.built_in(self, take graph: Graph<Source>) -> Built {
-  var built = Built { graph }
-  for step in @sources.map(source => Step.source(source)) + @steps {
-    next = written_step(built.written, step)
-    if next.text.size > 1000 { continue }
-    built.steps.push(step)
-    built.tags.push(apply(edit built.graph, built.tags, step))
-    built.written.push(next)
-    if step is :source(source) { built.tagged.add(source) }
-  }
-
-  built
+fn Pipeline.built_in(self, take graph: Graph<Source>) -> WrittenRun {
+  WrittenRun { graph }.after(@sources.map(source => Step.source(source)) + @steps)
 }
 
-fn Pipeline.built(self) -> Built { @built_in(Graph<Source>.new()) }
-
-fn Built.picked(self, picks: [u8]) -> List<Tag> { picks.map(back => pick(@tags, back)) }
-
-fn Built.parts_of(self, picks: [u8]) -> Set<Text> {
-  Set.of(picks.flat_map(back => pick(@written, back).parts.keys()))
-}
-
-fn Built.all_parts(self) -> Set<Text> { Set.of(@written.flat_map(each => each.parts.keys())) }
+fn Pipeline.built(self) -> WrittenRun { @built_in(Graph<Source>.new()) }
 
 test "loading gives the tags that building would, and adds just the parts that are missing" (
   saving: Pipeline,
@@ -55,7 +26,7 @@ test "loading gives the tags that building would, and adds just the parts that a
 
   expect saving.built_in(graph).picked(picks) == loaded
   expect graph.load(saved) == loaded
-  expect graph.part_count() == loader.all_parts().union(saver.parts_of(picks)).size
+  expect graph.part_count() == parts_in(loader.written).union(saver.parts_of(picks)).size
   for tag in loader.tags { expect graph.formula(tag) == loader.graph.formula(tag) }
 }
 
@@ -68,9 +39,9 @@ test "a graph's sources keep their order, and the new ones follow in the saving 
   var graph = copy loader.graph
   loaded = graph.load(saver.graph.save(saver.picked(picks)))
 
-  used = saver.tagged.keys().filter(source => saver.parts_of(picks).has(source.name))
+  used = saver.tagged().filter(source => saver.parts_of(picks).has(source.name))
   everything = graph.sum(loaded + loader.tags)
-  expect graph.sources(everything) == Set.of(loader.tagged.keys() + used).keys()
+  expect graph.sources(everything) == Set.of(loader.tagged() + used).keys()
 }
 
 test "the bytes are the same as from a graph that has nothing else" (
@@ -133,8 +104,8 @@ test "bytes that were changed to pass the check load soundly, or not at all" (
 }
 
 // The same pipeline, with zero for each withdrawn source.
-fn Built.without(self, withdrawn: Set<Source>) -> Pipeline {
-  steps = @steps.map(step => match step {
+fn without(built: WrittenRun, withdrawn: Set<Source>) -> Pipeline {
+  steps = built.steps.map(step => match step {
     :source(source) if withdrawn.has(source) => Step.zero
     else => step
   })
@@ -152,14 +123,14 @@ test "a withdrawal saves what running the pipeline again would, and nothing else
     var graph = Graph<Source>.new()
     loaded = graph.load(saved)
 
-    rerun = saver.without(withdrawn).built_in(graph)
+    rerun = without(saver, withdrawn).built_in(graph)
     expect loaded == rerun.picked(picks)
     expect graph.part_count() == rerun.parts_of(picks).size
 
     // So the bytes have no step that the load dropped or found to be a repeat.
     expect graph.save(loaded) == saved
 
-    left = saver.tagged.keys().filter(source => rerun.parts_of(picks).has(source.name))
+    left = saver.tagged().filter(source => rerun.parts_of(picks).has(source.name))
     everything = graph.sum(loaded)
     expect graph.sources(everything) == left
   }

@@ -2,38 +2,23 @@
 
 import provenance { Graph, Semiring, Tag }
 import system { FakeStdout }
-import ./pipelines { Source, Step, apply, pick, with_sources }
-import ./written { Written, written_step }
+import ./pipelines { Source, Step, pick, with_sources }
+import ./written { Written, WrittenRun, parts_in }
 
-data WrittenRun { graph: Graph<Source>, tags: List<Tag>, written: List<Written> }
-
-// Runs a pipeline twice in one graph, so that every part is built again. A text can double at each
-// step, so it leaves out a step whose text would be too long.
+// Runs a pipeline twice in one graph, so that every part is built again.
 fn run_twice(steps: [Step]) -> WrittenRun {
-  var graph = Graph<Source>.new(), tags = List<Tag>(), written = List<Written>()
-  for _ in 0..2 {
-    start = tags.size
-    for step in with_sources(steps) {
-      next = written_step(written[start..], step)
-      if next.text.size > 1000 { continue }
-      tag = apply(edit graph, tags[start..], step)
-      tags.push(tag)
-      written.push(next)
-    }
-  }
-
-  WrittenRun { graph, tags, written }
+  first = WrittenRun {}.after(with_sources(steps))
+  second = WrittenRun { graph: first.graph }.after(with_sources(steps))
+  WrittenRun { ..second, tags: first.tags + second.tags, written: first.written + second.written }
 }
 
-fn parts_of(results: [Written]) -> List<Text> {
-  Set.of(results.flat_map(each => each.parts.keys())).keys().sorted()
-}
+fn sorted_parts(results: [Written]) -> List<Text> { parts_in(results).keys().sorted() }
 
 test "tags are equal exactly when they were built alike, and each part is stored once" (
   steps: List<Step>,
 ) {
-  WrittenRun { graph, tags, written } = run_twice(steps)
-  expect graph.part_count() == parts_of(written).size
+  WrittenRun { graph, tags, written, .. } = run_twice(steps)
+  expect graph.part_count() == parts_in(written).size
   for i, tag in tags {
     expect tags.map(other => other == tag) == written.map(other => other.text == written[i].text)
   }
@@ -65,11 +50,11 @@ Writing is Semiring {
 }
 
 test "evaluate does each of a result's parts once, and no others" (steps: List<Step>) {
-  WrittenRun { graph, tags, written } = run_twice(steps)
+  WrittenRun { graph, tags, written, .. } = run_twice(steps)
   for i, tag in tags[..tags.size / 2] {
     expect work_of(() => {
       expect graph.evaluate(tag, Writing {}, source => noted(source.name)) == written[i].text
-    }) == parts_of([written[i]])
+    }) == sorted_parts([written[i]])
   }
 }
 
@@ -77,19 +62,19 @@ test "evaluate_all does a part once for all the results that share it" (
   steps: List<Step>,
   chosen: List<u8>,
 ) {
-  WrittenRun { graph, tags, written } = run_twice(steps)
+  WrittenRun { graph, tags, written, .. } = run_twice(steps)
   results = chosen.map(back => pick(tags, back))
   expected = chosen.map(back => pick(written, back))
   expect work_of(() => {
     expect graph.evaluate_all(results, Writing {}, source => noted(source.name))
       == expected.map(each => each.text)
-  }) == parts_of(expected)
+  }) == sorted_parts(expected)
 }
 
 test "cheapest and confidence ask once about each of a result's sources" (steps: List<Step>) {
-  WrittenRun { graph, tags, written } = run_twice(steps)
+  WrittenRun { graph, tags, written, .. } = run_twice(steps)
   for i, tag in tags[..tags.size / 2] {
-    sources = parts_of([written[i]]).filter(part => Source.from_name(part) is not none)
+    sources = sorted_parts([written[i]]).filter(part => Source.from_name(part) is not none)
     expect work_of(() => {
       _ = graph.cheapest(tag, source => {
         Console.print(source.name)
