@@ -1,3 +1,6 @@
+import ./tests/joins { Joins, join, run_joins }
+import ./tests/pipelines { pick }
+
 // The most values that evaluating the tag holds at once.
 fn Graph.most_values_held(self, tag: Tag) -> Int {
   var uses = @count_uses([tag.part]), held = Map<Part, Bool>(), most = 0
@@ -40,30 +43,15 @@ test "a sum over the stages of a running product holds only a few values" {
   expect graph.most_values_held(at_any_stage) <= 4
 }
 
-// One step of a stage. Its numbers pick earlier values, counting back from the latest.
-data Join { is_product: Bool, left: u8, right: u8 }
-
-type Joins = List<Join> where it.size <= 8
-
 // The body of a pipeline's loop. It hands two of its values to the next stage, and outputs one.
-data Stage { joins: Joins, carried: [u8; 2], output: u8 }
-
-fn pick(tags: [Tag], back: u8) -> Tag { tags[tags.size - 1 - back % tags.size] }
-
-fn join(edit graph: Graph<Int>, is_product: Bool, a: Tag, b: Tag) -> Tag {
-  if is_product { graph.times(a, b) } else { graph.plus(a, b) }
-}
+data Stage { joins: Joins<8>, carried: [u8; 2], output: u8 }
 
 // Each stage also gets two new sources, and one that all stages share.
 fn outputs_of(edit graph: Graph<Int>, stage: Stage, count: Int) -> List<Tag> {
   var carried = [graph.source(-1), graph.source(-2)], outputs = List<Tag>()
   for at in 0..count {
-    var tags: List<Tag> = [graph.source(-3), graph.source(2 * at), graph.source(2 * at + 1)]
-    tags.extend(carried)
-    for step in stage.joins {
-      tags.push(join(edit graph, step.is_product, pick(tags, step.left), pick(tags, step.right)))
-    }
-
+    sources: List<Tag> = [graph.source(-3), graph.source(2 * at), graph.source(2 * at + 1)]
+    tags = run_joins(edit graph, sources + carried, stage.joins)
     carried = [pick(tags, stage.carried[0]), pick(tags, stage.carried[1])]
     outputs.push(pick(tags, stage.output))
   }

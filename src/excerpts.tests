@@ -1,3 +1,5 @@
+import /tests/labels { Forgetful }
+
 fn of_labels<Label: Key + Copy + Owned>(labels: [Label]) -> Excerpt<Label> {
   Excerpt {
     steps: labels.map(label => Step.source(label)),
@@ -40,10 +42,6 @@ test "two labels that would be read as the same don't fit" {
   expect decode<File>(encode(of_labels(rows[..2]))) == of_labels(files)
   expect decode<File>(encode(of_labels(rows))) fails :labels_dont_fit
 }
-
-data Forgetful { file: Text, line: Int = 0 }
-
-Forgetful is Bytes { skip line }
 
 test "a label isn't saved if it would load as another" {
   expect encode(of_labels([Forgetful { file: "a", line: 7 }])) fails UnsavableLabel {}

@@ -1,6 +1,7 @@
 import big { Nat }
 import provenance { Cheapest, CostOverflow, Graph, Tag }
 import tasks
+import ./joins { Joins, run_joins }
 import ./pipelines { Source, Step, pick, run }
 
 test "the cheapest derivation is a real one, and none costs less" (
@@ -120,21 +121,11 @@ test "costs that are far too large for an Int cancel exactly" {
     == Cheapest<Text> { cost: 0, uses: Map.of_pairs([("fee", times), ("rebate", times)]) }
 }
 
-// One step of a stage. Its numbers pick earlier values, counting back from the latest.
-data Join { is_product: Bool, left: u8, right: u8 }
-
-type Joins = List<Join> where it.size <= 2
-
-test "a stage's memory doesn't grow with the digits of its cost" (joins: Joins, price: i8) {
+test "a stage's memory doesn't grow with the digits of its cost" (joins: Joins<2>, price: i8) {
   var graph = Graph<Int>.new()
   var earlier = graph.source(0), last = graph.source(1)
   for _ in 0..long_run {
-    var values: List<Tag> = [earlier, last]
-    for join in joins {
-      (a, b) = (pick(values, join.left), pick(values, join.right))
-      values.push(if join.is_product { graph.times(a, b) } else { graph.plus(a, b) })
-    }
-
+    values = run_joins(edit graph, [earlier, last], joins)
     (earlier, last) = (last, graph.times(pick(values, 0), last))
   }
 

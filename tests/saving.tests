@@ -2,6 +2,7 @@ import bytes { Anywhere, Bytes }
 import codec
 import provenance { Fingerprinted, Graph, Tag, UnsavableLabel }
 import ./calls { failed_check }
+import ./labels { Forgetful }
 
 fn saved_ships(take graph: Graph<Text>) -> List<u8> {
   (orders, east, west) = (graph.source("orders"), graph.source("east"), graph.source("west"))
@@ -157,11 +158,6 @@ test "nothing is added if only the last label doesn't fit" {
   expect narrow.load(graph.save(results)) fails :labels_dont_fit
   expect narrow.part_count() == 0
 }
-
-data Forgetful { line: Int = 0 }
-
-Forgetful is Fingerprinted { may read }
-Forgetful is Bytes { skip line }
 
 test "a label that wouldn't load as itself only stops a save that uses it" {
   var graph = Graph<Forgetful>.new()

@@ -3,6 +3,7 @@
 
 import provenance { Graph, Tag }
 import tasks
+import ./joins { Joins, join, run_joins }
 import ./pipelines { pick }
 
 const row_count = 20_000
@@ -63,17 +64,8 @@ test "the sum of the stages of a running product only needs the first day" {
   expect indispensable(graph, sum) == Set<Int>.of([0])
 }
 
-// One step of a report's line. Its numbers pick earlier values, counting back from the latest.
-data Join { is_product: Bool, left: u8, right: u8 }
-
-type Joins = List<Join> where it.size <= 3
-
 // A report has a line for each row, and adds or multiplies them all.
-data Report { joins: Joins, is_product: Bool, leans_left: Bool, is_reversed: Bool }
-
-fn join(edit graph: Graph<Int>, is_product: Bool, a: Tag, b: Tag) -> Tag {
-  if is_product { graph.times(a, b) } else { graph.plus(a, b) }
-}
+data Report { joins: Joins<3>, is_product: Bool, leans_left: Bool, is_reversed: Bool }
 
 const line_count = 5000
 
@@ -84,14 +76,8 @@ fn Report.tag_in(self, edit graph: Graph<Int>) -> Tag {
   var running = Tag.one(), lines = List<Tag>()
   for at, row in rows {
     running = graph.times(running, row)
-    var values: List<Tag> = [lines.last() else row, graph.source(-1 - at), running, row, total]
-    for step in @joins {
-      values.push(
-        join(edit graph, step.is_product, pick(values, step.left), pick(values, step.right))
-      )
-    }
-
-    lines.push(pick(values, 0))
+    inputs = [lines.last() else row, graph.source(-1 - at), running, row, total]
+    lines.push(pick(run_joins(edit graph, inputs, @joins), 0))
   }
 
   if @is_reversed { lines.reverse() }

@@ -5,6 +5,7 @@ import codec
 import provenance { Fingerprinted, Graph, Tag, UnsavableLabel }
 import time
 import ./calls { failed_check }
+import ./labels { Forgetful }
 
 // The results are ships, east and west.
 data Shipping { graph: Graph<Text>, results: List<Tag> }
@@ -120,11 +121,6 @@ fn expect_only_b_is_left<Label: Key + Copy + Owned + Fingerprinted + Bytes<Anywh
   expect later.part_count() == 1
   expect loaded == [later.source(b_label), Tag.one(), Tag.zero()]
 }
-
-data Forgetful { line: Int = 0 }
-
-Forgetful is Fingerprinted { may read }
-Forgetful is Bytes { skip line }
 
 test "steps with zero and one drop out, even if the withdrawn label can't be saved" {
   expect_only_b_is_left<Text>("a", "b")
