@@ -1,14 +1,10 @@
 // A long pipeline with a short answer mustn't take time or memory that's quadratic in its length.
 
 import provenance { Graph, Tag }
-import tasks
-
-// That's a few times what these answers need, and far less than a pass over the rows for each row.
-// A test measures CPU time in steps, so the speed of the machine doesn't matter.
-const limits = tasks.Limits { cpu: :total(250ms), memory: 32 << 20 }
+import ./budgets { expect_groups, groups_in_budget }
 
 fn group_sizes(graph: Graph<Int>, tag: Tag) -> List<Int> {
-  tasks.isolated(limits: limits, () => graph.sufficient_groups(tag).map(group => group.size))
+  groups_in_budget(graph, tag).map(group => group.size)
 }
 
 // A result with one group doesn't find those of its parts, so this also tries it beside another.
@@ -144,12 +140,7 @@ test "a stage's work doesn't grow with the one long group that passes through it
 }
 
 const order_count = 5000
-
-fn expect_groups(graph: Graph<Int>, tag: Tag, expected: [Set<Int>]) {
-  groups = tasks.isolated(limits: limits, () => graph.sufficient_groups(tag, max_groups: 1000))
-  expect groups.map(group => group.size) == expected.map(group => group.size)
-  expect expected.all(group => groups.has(group))
-}
+const max_groups = 1000
 
 test "a batch of orders that each ship from east or west has two groups" {
   (east, west, estimate) = (-1, -2, -3)
@@ -160,9 +151,9 @@ test "a batch of orders that each ship from east or west has two groups" {
   batch = graph.product(orders)
   or_estimate = graph.plus(batch, graph.source(estimate))
 
-  (by_east, by_west) = (Set.of(rows + [east]), Set.of(rows + [west]))
-  expect_groups(graph, batch, [by_east, by_west])
-  expect_groups(graph, or_estimate, [Set.of([estimate]), by_east, by_west])
+  (by_east, by_west) = (rows + [east], rows + [west])
+  expect_groups(graph, batch, max_groups, [by_east, by_west])
+  expect_groups(graph, or_estimate, max_groups, [[estimate], by_east, by_west])
 }
 
 type Depot = Int where -4 <= it <= -1
@@ -197,5 +188,6 @@ test "a factor's work doesn't grow with the sources that every group has" (
   // Each group has all the rows, and a group of what's left without them.
   without_rows = orders.map(order => order.tag_in(edit graph, Tag.one()))
   both = graph.product(without_rows)
-  expect_groups(graph, batch, graph.sufficient_groups(both).map(group => group.union(Set.of(rows))))
+  expected = graph.sufficient_groups(both).map(group => group.keys() + rows)
+  expect_groups(graph, batch, max_groups, expected)
 }

@@ -2,18 +2,7 @@
 
 import provenance { Graph, Tag }
 import random
-import tasks
-
-// That's a few times what these answers need, and far less than a pass over the rows for each row.
-const limits = tasks.Limits { cpu: :total(250ms), memory: 64 << 20 }
-
-// The groups are compared by their sorted labels, since a set can't be a key.
-fn expect_groups(graph: Graph<Text>, tag: Tag, expected: [List<Text>]) {
-  groups = tasks.isolated(limits: limits, () => graph.sufficient_groups(tag, 2 * expected.size))
-  expect groups.map(group => group.size) == expected.map(labels => labels.size).sorted()
-  expect Set.of(groups.map(group => group.keys().sorted()))
-    == Set.of(expected.map(labels => labels.sorted()))
-}
+import ./budgets { expect_groups }
 
 fn product_of(edit graph: Graph<Text>, labels: [Text]) -> Tag {
   sources = labels.map(label => graph.source(label))
@@ -35,7 +24,7 @@ test "deliveries that each shuffle the same depots are a group each" {
 
   var graph = Graph<Text>.new()
   sum = sum_of_products(edit graph, deliveries)
-  expect_groups(graph, sum, deliveries)
+  expect_groups(graph, sum, 2 * deliveries.size, deliveries)
 }
 
 type Few = Int where 0 <= it <= 3
@@ -59,7 +48,7 @@ test "a term's work doesn't grow with the terms that use its sources in another 
 
   var graph = Graph<Text>.new()
   sum = sum_of_products(edit graph, terms)
-  expect_groups(graph, sum, terms)
+  expect_groups(graph, sum, 2 * terms.size, terms)
 }
 
 const row_count = 20_000
@@ -77,13 +66,16 @@ fn balance(edit graph: Graph<Text>, rates: [Str]) -> Tag {
 test "each row of a running balance is a group with the rate" {
   var graph = Graph<Text>.new()
   total = balance(edit graph, ["rate"])
-  expect_groups(graph, total, List.filled_by(row_count, row => ["r{row}", "rate"]))
+  expect_groups<Text>(graph, total, 2 * row_count, List.filled_by(row_count, row => [
+    "r{row}",
+    "rate",
+  ]))
 }
 
 test "only the last row of a balance does without one of two rates that take turns" {
   var graph = Graph<Text>.new()
   total = balance(edit graph, ["even", "odd"])
-  expect_groups(graph, total, List.filled_by(row_count, row => {
+  expect_groups<Text>(graph, total, 2 * row_count, List.filled_by(row_count, row => {
     if row == row_count - 1 { ["r{row}", "odd"] } else { ["r{row}", "even", "odd"] }
   }))
 }
@@ -124,5 +116,5 @@ test "a factor's work doesn't grow with the rows that already have it" (
     expected.push(labels.keys())
   }
 
-  expect_groups(graph, total, expected)
+  expect_groups(graph, total, 2 * rows, expected)
 }

@@ -1,14 +1,7 @@
 // A result with just one sufficient group is never refused, and is answered promptly.
 
 import provenance { Graph, Tag, TooManyGroups }
-import tasks
-
-// A test measures CPU time in steps, so the speed of the machine doesn't matter.
-const limits = tasks.Limits { cpu: :total(250ms), memory: 64 << 20 }
-
-fn groups(graph: Graph<Text>, tag: Tag, max_groups: Size?) -> List<Set<Text>> {
-  tasks.isolated(limits: limits, () => graph.sufficient_groups(tag, max_groups))
-}
+import ./budgets { groups_in_budget }
 
 fn stages_with_spares(edit graph: Graph<Text>) -> Tag {
   stages = List.filled_by(40, stage => {
@@ -26,10 +19,10 @@ test "a cache is the one group, though the other route has 2^40" {
   longer = graph.times(cache, x)
   tag = if each(true, false) { graph.plus(cache, longer) } else { graph.plus(longer, cache) }
 
-  expect groups(graph, tag, 1) == [Set<Text>.of(["cache"])]
-  expect groups(graph, tag, none) == [Set<Text>.of(["cache"])]
-  expect groups(graph, tag, 0) fails TooManyGroups { max_groups: 0 }
-  expect groups(graph, x, 1000) fails TooManyGroups { max_groups: 1000 }
+  expect groups_in_budget(graph, tag, 1) == [Set<Text>.of(["cache"])]
+  expect groups_in_budget(graph, tag, none) == [Set<Text>.of(["cache"])]
+  expect groups_in_budget(graph, tag, 0) fails TooManyGroups { max_groups: 0 }
+  expect groups_in_budget(graph, x, 1000) fails TooManyGroups { max_groups: 1000 }
 }
 
 test "the sum of the shares of a total is one group of all the rows" {
@@ -39,5 +32,5 @@ test "the sum of the shares of a total is one group of all the rows" {
   total = graph.product(rows)
   shares = rows.map(row => graph.times(row, total))
   sum = graph.sum(shares)
-  expect groups(graph, sum, each(some(1), none)) == [Set.of(labels)]
+  expect groups_in_budget(graph, sum, each(some(1), none)) == [Set.of(labels)]
 }

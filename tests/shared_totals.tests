@@ -3,20 +3,14 @@
 
 import provenance { Graph, Tag }
 import tasks
+import ./budgets { budget, groups_in_budget }
 import ./joins { Joins, join, run_joins }
 import ./pipelines { pick }
 
 const row_count = 20_000
 
-// That's a few times what these answers need, and far less than a pass over the rows for each row.
-const limits = tasks.Limits { cpu: :total(250ms), memory: 64 << 20 }
-
 fn indispensable(graph: Graph<Int>, tag: Tag) -> Set<Int>? {
-  tasks.isolated(limits: limits, () => graph.indispensable(tag))
-}
-
-fn groups(graph: Graph<Int>, tag: Tag, max_groups: Size?) -> List<Set<Int>> {
-  tasks.isolated(limits: limits, () => graph.sufficient_groups(tag, max_groups))
+  tasks.isolated(limits: budget, () => graph.indispensable(tag))
 }
 
 fn all_rows() -> Set<Int> { Set.of(List.filled_by(row_count, row => row)) }
@@ -115,6 +109,6 @@ test "a report with one group takes no more work than its indispensable sources 
   cached = graph.plus(uncached, cache)
 
   max_groups: Size? = if has_limit { 1 } else { none }
-  expect groups(graph, with_all, max_groups) == [Set.of(sources)]
-  expect groups(graph, cached, max_groups) == [Set<Int>.of([line_count])]
+  expect groups_in_budget(graph, with_all, max_groups) == [Set.of(sources)]
+  expect groups_in_budget(graph, cached, max_groups) == [Set<Int>.of([line_count])]
 }
