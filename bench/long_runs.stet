@@ -7,22 +7,18 @@ import big { Nat }
 import provenance { CostOverflow, Graph, Tag, TooManyGroups }
 import random
 import tasks
+import ./checks { check_promptly }
 
 const estimate = -1
 const east = -2
 const west = -3
 
-data WrongAnswer { question: Text }
-data SlowAnswer { question: Text, took: Duration }
-
-fn check(question: Str, is_right: concurrent fn() -> Bool fails CostOverflow | TooManyGroups) {
-  start = Clock.monotonic()
-  if not tasks.isolated(limits: tasks.Limits { memory: 1_000_000_000 }, () => is_right()) {
-    fail WrongAnswer { question }
-  }
-
-  took = Clock.monotonic() - start
-  if took >= 10s { fail SlowAnswer { question, took } }
+fn check_within_limits(
+  question: Str,
+  is_right: concurrent fn() -> Bool fails CostOverflow | TooManyGroups,
+) {
+  limits = tasks.Limits { memory: 1_000_000_000 }
+  check_promptly(question, () => tasks.isolated(limits: limits, () => is_right()))
 }
 
 fn forecast(edit graph: Graph<Int>) -> Tag {
@@ -35,7 +31,7 @@ fn forecast(edit graph: Graph<Int>) -> Tag {
 }
 
 fn check_forecast() {
-  check("a forecast or an estimate", () => {
+  check_within_limits("a forecast or an estimate", () => {
     var graph = Graph<Int>.new()
     last = forecast(edit graph)
     either = graph.plus(last, graph.source(estimate))
@@ -44,7 +40,7 @@ fn check_forecast() {
       and cheapest.uses == Map.of_pairs([(estimate, Nat.from_u64(1))])
   })
 
-  check("a forecast alone", () => {
+  check_within_limits("a forecast alone", () => {
     var graph = Graph<Int>.new()
     last = forecast(edit graph)
     _ = graph.cheapest(last, _ => 1) catch CostOverflow(_) { return true }
@@ -60,7 +56,7 @@ fn are_same(groups: [Set<Int>], expected: [List<Int>]) -> Bool {
 }
 
 fn check_batch(has_estimate: Bool) {
-  check(if has_estimate { "a batch or an estimate" } else { "a batch" }, () => {
+  check_within_limits(if has_estimate { "a batch or an estimate" } else { "a batch" }, () => {
     var graph = Graph<Int>.new()
     rows = List.filled_by(50_000, row => row)
     in_stock = graph.plus(graph.source(east), graph.source(west))
@@ -77,7 +73,7 @@ fn check_batch(has_estimate: Bool) {
 }
 
 fn check_balance(rates: [Int]) {
-  check("a balance with {rates.size} rates", () => {
+  check_within_limits("a balance with {rates.size} rates", () => {
     rows = 200_000
     var graph = Graph<Int>.new(), total = Tag.zero(), expected = List<List<Int>>()
     for row in 0..rows {
@@ -91,7 +87,7 @@ fn check_balance(rates: [Int]) {
 }
 
 fn check_deliveries(depots_used: Size) {
-  check("deliveries through {depots_used} depots", () => {
+  check_within_limits("deliveries through {depots_used} depots", () => {
     var rng = random.new(1), depots = List.filled_by(10, depot => -1 - depot)
     var graph = Graph<Int>.new(), total = Tag.zero(), expected = List<List<Int>>()
     for row in 0..20_000 {

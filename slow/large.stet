@@ -3,14 +3,9 @@
 
 import big { Nat }
 import provenance { Graph, Tag }
+import /bench/checks { check }
 
 const row_count = 1_000_000
-
-data WrongAnswer { question: Text }
-
-fn check(question: Str, is_right: Bool) {
-  if not is_right { fail WrongAnswer { question } }
-}
 
 fn check_sum(graph: Graph<Int>, tag: Tag) {
   check("a sum's count", graph.count(tag).to_u64() == row_count)

@@ -2,21 +2,7 @@
 // withdrawal. Each job is promised within 10 seconds.
 
 import provenance { Graph }
-
-data WrongAnswer { question: Text }
-data SlowJob { job: Text, took: Duration }
-
-fn check(question: Str, is_right: Bool) {
-  if not is_right { fail WrongAnswer { question } }
-}
-
-fn promptly<Answer, E>(job: Str, run: fn() -> Answer fails E) -> Answer fails E | SlowJob {
-  start = Clock.monotonic()
-  answer = run()
-  took = Clock.monotonic() - start
-  if took >= 10s { fail SlowJob { job, took } }
-  answer
-}
+import /bench/checks { check, promptly }
 
 fn check_shares() {
   var graph = Graph<Text>.new(), later = Graph<Text>.new()

@@ -4,29 +4,26 @@
 // The labels are Ints, since the claims are proved for each type of label that a script uses, and
 // those of SubsetIndex can't yet be for Text.
 
-import provenance { Graph, Tag, TooManyGroups }
+import provenance { Graph, Tag }
+import /bench/checks { check_promptly }
 
 const row_count = 100_000
 
-data WrongAnswer { question: Text }
-data SlowAnswer { question: Text, took: Duration }
-
-fn check(question: Str, is_right: fn() -> Bool fails TooManyGroups) {
-  start = Clock.monotonic()
-  if not is_right() { fail WrongAnswer { question } }
-  took = Clock.monotonic() - start
-  if took >= 10s { fail SlowAnswer { question, took } }
-}
-
 fn check_needs(name: Str, graph: Graph<Int>, tag: Tag, needed: [Int]) {
-  check("the indispensable sources of {name}", () => graph.indispensable(tag) == Set.of(needed))
+  check_promptly(
+    "the indispensable sources of {name}",
+    () => graph.indispensable(tag) == Set.of(needed),
+  )
 }
 
 fn check_only_group(name: Str, graph: Graph<Int>, tag: Tag, group: [Int]) {
   check_needs(name, graph, tag, group)
   limits: List<Size?> = [1, none]
   for limit in limits {
-    check("the groups of {name}", () => graph.sufficient_groups(tag, limit) == [Set.of(group)])
+    check_promptly(
+      "the groups of {name}",
+      () => graph.sufficient_groups(tag, limit) == [Set.of(group)],
+    )
   }
 }
 
