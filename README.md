@@ -1,11 +1,27 @@
 # provenance
 
-A Stet package that records where results came from. Tag each input with a label of your own,
-multiply tags when inputs are used together, and add them when either would do. Later, ask any tag
-how many derivations it has, which is cheapest, or whether it survives losing some sources.
+This Stet package records where a data pipeline's results came from, so that you can explain each
+result, and know what happens to it if an input is withdrawn.
 
-Add it to a project with `stet add DIR acme/provenance`, where DIR is this folder and `acme` is a
-scope of your choice.
+You give each input a *label* of your own, which makes it a *source*, and get a *tag* for it. You
+multiply tags when inputs are used together, and add them when either would do. An order that can
+ship from either of two warehouses has the tag `orders * (east + west)`.
+
+A *derivation* is one way to get a result, with one alternative chosen wherever there's a choice.
+That order has two: `orders` with `east`, and `orders` with `west`. You can ask any tag how many
+derivations it has, which is cheapest, or whether one is left when some sources are withdrawn.
+
+## A first program
+Create a tool and add the package to it. DIR is the full path of this folder, and `acme` is a scope
+of your choice.
+
+```sh
+stet new shipping tool empty
+cd shipping
+stet add DIR acme/provenance
+```
+
+Put this in src/main.stet, and run it with `stet run`. The comments show what it prints.
 
 ```stet
 import acme/provenance { Graph }
@@ -26,32 +42,13 @@ fn main() {
 }
 ```
 
-demo/main.stet asks more questions, with its own type of label and its own semiring.
+demo/main.stet asks more questions, with its own type of label. Run it from this folder with
+`stet run demo/main.stet`.
 
 ## Calls
-A `Graph` holds the expressions of many results, and stores each common part once. A `Tag` is a
-value of 16 bytes to keep beside a row.
-
-**A graph refuses a tag that it didn't make:** `has(tag)` is false, and every other call panics.
-Zero and one belong to every graph, and the tags that were made before a copy belong to both.
-Another graph's tag may also be accepted if this one has built the very same expression. The check
-compares 64-bit fingerprints, so it can miss, by a chance of about 1 in 10^19 for each part of the
-expression. They aren't cryptographic, and don't stop someone who picks labels in order to fool
-them.
-
-**A label** is a value that can be a Map's key and is `Fingerprinted`. Text, numbers, and the
-tuples, lists, variants and `data` records that are made of them need nothing more. A record with
-private fields needs the line `Row is Fingerprinted { may read }`, which mustn't skip a field. If it
-does, a graph may accept another's tag whose label only differs there, and answer wrongly. Generic
-code that calls `source` has to ask for the trait too.
-
-Any other type that's `Bytes`, such as a date, is told apart by its bytes. If they leave something
-out, it's refused, with a message that asks for that line.
-- If the type skips a field, the program doesn't build.
-- If a label doesn't read back as itself, as when its stand-in or its text drops a part, `source`
-  panics.
-- A record with a private `Literal` can't be read back at all, so it only builds with the line. The
-  error is then Stet's own, and says that a Literal can't be read.
+A `Graph` holds the expressions of many results. Each source, sum or product in it is a *part*, and
+a part that several results share is stored once. A `Tag` is a value of 16 bytes to keep beside a
+row. Pass it to the graph that made it, since another graph refuses it.
 
 | To build | Call |
 |-|-|
@@ -59,6 +56,9 @@ out, it's refused, with a message that asks for that line.
 | Inputs that are used together | `times(a, b)`, `product(tags)` |
 | Alternatives | `plus(a, b)`, `sum(tags)` |
 | A result with no derivation, or one that needs no source | `Tag.zero()`, `Tag.one()` |
+
+Equal labels are one source. A source that's used twice counts twice, so `a + a` has two
+derivations, and `a * a` pays for `a` twice.
 
 | To ask | Call |
 |-|-|
@@ -72,14 +72,29 @@ out, it's refused, with a message that asks for that line.
 | Its expression, for a person to read | `formula(tag)` |
 | Its value in any `Semiring` | `evaluate(tag, semiring, value_of)`, or `evaluate_all(tags, …)` |
 
-`Survival`, `Counting` and `MostConfident` are ready-made semirings. In one of your own, zero and
-one have to act as they do in arithmetic. No other law is needed, because operands are never
-reordered or regrouped.
+No question changes the graph. A confidence is that of the best derivation, and not the chance that
+some derivation holds.
+
+A *semiring* is a kind of value that has its own zero, one, sum and product. `Survival`, `Counting`
+and `MostConfident` are ready-made, and the demo has another. In one of your own, zero and one have
+to act as they do in arithmetic. No other law is needed, because operands are never reordered or
+regrouped.
 
 ## Saving and loading
 A graph and its tags last for one run. To keep some results, `save(tags)` gives bytes, and
 `load(saved)` builds them in any graph. It returns a tag for each, in the order they were saved, so
 keep a row's place in that list, and not its tag. You read and write the files.
+
+The programs in this section use the file monday.saved, and don't build until your tool's limits
+list it. Add this last line to the limits in your package.stet, or let `stet needs --fix` do it.
+
+```text
+limits src/main.stet
+  may run nothing
+  may edit monday.saved
+```
+
+Run them in order, since the first one saves the results that the others load.
 
 ```stet
 import acme/provenance { Graph }
@@ -111,22 +126,37 @@ The bytes hold each part of those results once, in the order they were made, and
 graph. They load in later builds of your program, and in later versions of this package. As with any
 saved type, Stet asks for a `stet accept` before you release a program that saves or loads.
 
-**To combine runs,** load each one's bytes into the same graph. A loaded tag is the one that
+**To combine runs,** load their bytes into the same graph. A loaded tag is the one that
 building the expression there would give, so equal labels are one source, and loading twice adds
 nothing. The graph's sources keep their order, and the new ones follow in the saving graph's.
 
 ```stet
-monday = graph.load(io.read("monday.saved"))
-tuesday = graph.load(io.read("tuesday.saved"))
-on_either_day = graph.plus(monday[0], tuesday[0])
+import acme/provenance { Graph }
+import io
+
+fn main() {
+  var graph = Graph<Text>.new()
+  tuesday = graph.times(graph.source("orders"), graph.source("north"))
+  monday = graph.load(io.read("monday.saved"))
+  on_either_day = graph.plus(monday[0], tuesday)
+  Console.print(graph.formula(on_either_day))  // orders * (east + west) + orders * north
+}
 ```
 
-**To shrink a graph,** load the results that you still need into a new one. Then use the new tags,
-and drop the old graph. Every question has the answer that it had.
+**To free memory,** load the results that you still need into a new graph, since a graph never
+shrinks. Then use the new tags, and drop the old graph. Every question has the answer that it had.
 
 ```stet
-var smaller = Graph<Text>.new()
-kept = smaller.load(graph.save(needed))
+import acme/provenance { Graph }
+import io
+
+fn main() {
+  var graph = Graph<Text>.new(), smaller = Graph<Text>.new()
+  results = graph.load(io.read("monday.saved"))
+  kept = smaller.load(graph.save([results[1]]))
+  Console.print(smaller.formula(kept[0]))  // east
+  Console.print("{smaller.part_count()} of {graph.part_count()} parts")  // 1 of 5 parts
+}
 ```
 
 **To be rid of a source,** pass the withdrawn labels to `save`, as you would to `survives`. It saves
@@ -152,8 +182,6 @@ fn main() {
 - The bytes don't hold the withdrawn labels, or a source that was only used together with one. So
   those can't stop the save. The other sources keep their order.
 - Withdrawing a label that the results don't use changes nothing in the bytes.
-- The withdrawal isn't remembered. The saving graph still has the source, and so does a graph that
-  tags it or loads it from another save. Pass it to every save that has to leave it out.
 
 **A load that fails leaves the graph as it was.** Its `LoadError` can be shown, and is one of these.
 
@@ -163,23 +191,74 @@ fn main() {
 | `:later_form(number)` | They're in a form that only a later version of this package knows |
 | `:labels_dont_fit` | A label can't be read as one that this graph could tag, or two would be read as one |
 
-The check for damage is a 64-bit XXH64, which misses a change by a chance of about 1 in 10^19. It
-isn't a signature, so anyone can write bytes that pass. Those only add what a pipeline could, but
-that may be false, or a short result that's too large to `count`.
+## Types of label
+A label is a value that can be a Map's key and is `Fingerprinted`, which lets a graph tell its own
+tags from another's. Text, numbers, and the tuples, lists, variants and `data` records that are made
+of them need nothing more. Nor does a type that's `Bytes` and reads back as itself, such as a date,
+even if its fields are private. Its labels are told apart by their bytes.
+
+Any other record with private fields needs the line `Row is Fingerprinted { may read }`, with
+`Fingerprinted` imported from this package. Generic code that calls `source` has to ask for that
+trait too. If you forget the line on a type that's `Bytes`, the type or the label is refused:
+- If the type's bytes skip a field, the program doesn't build, and the error asks for the line.
+- If a label doesn't read back as itself, as when its stand-in or its text drops a part, `source`
+  panics, and the message asks for the line.
+- A record with a private `Literal` can't be read back at all, and one with a private field of a
+  recursive type may be too deep to. Those only build with the line. The error is then Stet's own,
+  and doesn't mention it.
 
 **A label that's saved or loaded has to be `Bytes`** (`import bytes { Bytes }`). Text, numbers, and
 tuples and lists of them already are. Give a record or a variant of your own the line
 `Row is Bytes`.
-- A type's name isn't saved, so it may be renamed, and types that are written alike aren't told
-  apart. An `OrderId { number: 7 }` loads as a `RefundId { number: 7 }`, a Text as a `List<u8>`, and
-  an Int as a u8 if it fits, or as a Decimal's units.
-- The names of fields and cases do count. `stet doc SCHEMAS` says how to change a saved type.
+- A type's name isn't saved, so it may be renamed. The names of fields and cases do count.
+  `stet doc SCHEMAS` says how to change a saved type.
 - `save` fails with `UnsavableLabel` if a label wouldn't read back as itself, such as one with a
-  value in a field that its line skips, or one that's nested over 256 levels deep.
+  value in a field that its bytes skip, or one that's nested over 256 levels deep.
+
+## Limits
+**Labels and tags**
+- A label can load as that of a type that's written alike, with no error. The `Decimal(2)` 1.50
+  loads as the `Decimal(3)` 0.150, and `OrderId { number: 7 }` as `RefundId { number: 7 }`. A Text
+  loads as a `List<u8>`, and an Int as a u8 if it fits, or as a Decimal's units.
+- A `Fingerprinted` line that skips a field confuses labels. A graph may then accept another's tag
+  whose label only differs in that field, and answer wrongly.
+- A graph refuses a tag that it didn't make: `has(tag)` is false, and every other call panics. Zero
+  and one belong to every graph, and the tags that were made before a copy belong to both. Another
+  graph's tag may also be accepted if this one has built the very same expression.
+- That check compares 64-bit fingerprints, so it can miss, by a chance of about 1 in 10^19 for each
+  part of the expression. They aren't cryptographic, and don't stop someone who picks labels in
+  order to fool them.
+
+**Withdrawals and saves**
+- A misspelled withdrawal is silent, since withdrawing a label that was never tagged does nothing.
+  If you withdraw "A" in place of "a", its results survive, and "a" is still saved.
+- A withdrawal isn't remembered. The saving graph still has the source, and so does a graph that
+  tags it or loads it from another save. Pass it to every call that has to leave it out.
 - A label is read by its type's own reader, so a load is only as safe as that.
   `stet doc BYTES.untrusted` says which types can panic, or take a lot of memory for each byte.
+- A save's check for damage is a 64-bit XXH64, which misses a change by a chance of about 1 in
+  10^19. It isn't a signature, so anyone can write bytes that pass. Those only add what a pipeline
+  could, but that may be false, or a short result that's too large to `count`.
 
-## Size
+**Answers**
+- A confidence can round to 0, so 0 doesn't always mean that there's no derivation. That happens to
+  the product of 1,075 sources that each have a confidence of 0.5.
+- A formula doesn't escape direction marks, line separators, DEL or C1 controls. A label that has
+  them can mislead whoever reads it.
+
+**`max_groups`**
+- Some lists of groups are huge. A product of 100 pairs of alternatives has 2^100. There's no limit
+  unless you pass `max_groups`, and then the call fails with `TooManyGroups` and never returns a
+  shorter list.
+- `max_groups` bounds the number of groups, and not their length, the time or the memory. With a
+  limit of a million, the paths through 30 fully connected layers of 30 nodes took 12 seconds and
+  over 4 GB to refuse.
+- It may also refuse a result that has two or more groups but is within the limit. That takes a part
+  with over twice as many, or a product of two parts with several groups each, where the limit is
+  passed by either side's groups, the product's, or the pairs that it has to try. The last two
+  shapes in the first table below can be refused in that way.
+
+## Time and memory
 A question visits each part of its tag once, however deep it is, and nothing else in the graph. On a
 sum or a product of a million sources, each takes about a second or less. For many results that
 share parts, `survivors` and `evaluate_all` visit those parts once for all of them.
@@ -201,7 +280,7 @@ share parts, `survivors` and `evaluate_all` visit those parts once for all of th
   are withdrawn. That's up to a second on a sum of a million sources. It also holds a copy of what's
   left while it runs.
 
-### What's still slow
+### What's slow
 No call has a budget for time or memory. These shapes take time or memory that's quadratic or worse,
 though most have short answers. In them, `r{i}` is row i's source, and a share is `r{i} * total`,
 where the total is the product of all the rows.
@@ -238,14 +317,9 @@ The first three use the forecast `x{i} = x{i-1} * x{i-2} * r{i}`.
 | Many sources that are each used a huge number of times | The last stage, if every source is free | 1.8 GB for 200,000 |
 | A count whose digits double at every step | `x = x * x`, starting from `a + b` | All memory, in about 35 steps |
 
-Some lists of groups are huge, too. A product of 100 pairs of alternatives has 2^100. There's no
-limit unless you pass `max_groups`, and then the call fails with `TooManyGroups` and never returns a
-shorter list. It limits the number of groups, and not their length or the time. It may also refuse a
-short answer that takes too many groups or pairs to find, as the first table's last two do.
-
 ## What's proved
-Apart from how a label is read, the code is the same for every type of label. But its proofs are
-only checked for some.
+`stet prove --thorough` checks the proofs. Apart from how a label is fingerprinted and read, the
+code is the same for every type of label. But its proofs are only checked for some.
 
 | Calls | Proved for labels that are |
 |-|-|
@@ -295,7 +369,9 @@ only checked for some.
 
 The rules above say nothing of a call that panics. These calls are proved to end without one, given
 enough memory and tags that the graph accepts:
-- `source`, `plus`, `times`, `sum` and `product`;
+- `source`, but only for Ints and Texts. It does panic on a label that's told apart by its bytes and
+  doesn't read back as itself;
+- `plus`, `times`, `sum` and `product`;
 - `survives`, `survivors`, `sources`, `indispensable`, `sufficient_groups`, `cheapest` and
   `confidence`;
 - `count`, unless it runs out of stack while it multiplies big numbers;
@@ -310,9 +386,10 @@ functions that this folder's programs pass, and not for yours.
 
 ## What's only tested
 Generated pipelines are compared with a model that lists every derivation, and with one that writes
-each expression out in full. slow/large.stet tries a million sources, test/shares.stet times 100,000
-shares and stages, test/long_runs.sh limits the time and memory of long chains and sums, and
-test/saves.stet times large and small saves. Only those tests and examples cover:
+each expression out in full. test/large.sh times every question on a million sources with a small
+stack, test/shares.stet times 100,000 shares and stages, test/long_runs.sh limits the time and
+memory of long chains and sums, and test/saves.stet times large and small saves.
+`stet test --thorough --scripts` runs them all. Only those tests and examples cover:
 - that a graph refuses another's tags, and that tags of different expressions from two graphs
   aren't equal;
 - that a label whose bytes leave something out is refused, by the build, `source` or `load`;
