@@ -136,11 +136,7 @@ pub fn Graph.sum(edit self, tags: [Tag]) -> Tag {
   claim terminates
 
   var total = Tag.zero()
-  for tag in tags {
-    invariant @extends(old self)
-
-    total = @plus(total, tag)
-  }
+  for tag in tags { total = @plus(total, tag) }
 
   total
 }

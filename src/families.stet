@@ -212,6 +212,8 @@ fn join<Label: Key + Copy + Owned>(
   // A group that's enough for both sides needs no partner. So a sum that's joined to itself, or to
   // one that's nearly the same, doesn't make every pair only to drop it.
   (left_split, right_split) = split_by_cover(lefts, rights)
+
+  // This is why neither list may have just one group.
   proof no_more_than_all_pairs(
     left_split.covered.size,
     left_split.others.size,
@@ -220,6 +222,7 @@ fn join<Label: Key + Copy + Owned>(
     (old lefts).size,
     (old rights).size,
   )
+
   check_limit(i128(left_split.others.size) * right_split.others.size, max_groups)
   pairs = unions_of_pairs(left_split.others, right_split.others)
   minimal_within(left_split.covered + right_split.covered + pairs, max_groups)

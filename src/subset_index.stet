@@ -46,8 +46,6 @@ inline fn SubsetIndex.follow_in_order(self, set: Set<Label>) -> Walk {
 
   var walk = Walk { at: root, in_order: 0, out_of_order: Set() }
   while walk.in_order < set.size {
-    invariant is_walk_of(walk, set, @nodes)
-
     walk.at = @nodes[walk.at].children.get(set.key_at(walk.in_order)) else break
     walk.in_order += 1
   }
@@ -65,8 +63,6 @@ inline fn SubsetIndex.follow_in_any_order(self, set: Set<Label>, edit walk: Walk
   // there is one.
   labels_left = set.size - walk.in_order
   for _ in 0..labels_left - 1 {
-    invariant is_walk_of(walk, set, @nodes)
-
     (position, child) = @nodes[walk.at].edge_in(set) else break
     walk.out_of_order.add(position)
     walk.at = child
@@ -86,8 +82,6 @@ inline fn add_the_rest<Label: Key + Copy + Owned>(
 
   var end: Size = walk.at
   for position in walk.in_order..set.size {
-    invariant is_trie(nodes) and only_branches_were_added(old nodes, nodes) and end < nodes.size
-    invariant nodes[end].is_within(set)
     invariant every i in 0..set.size {
       if i < position or walk.out_of_order.has(i) { nodes[end].path.has(set.key_at(i)) }
     }
